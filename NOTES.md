@@ -1,0 +1,23 @@
+# Notes
+
+## Open questions
+SPEC.md is a brief, so these are decisions that the owner may want to change.
+
+- **Could a stage "still ask" for the input of work that nobody wants?** Each stage says so as part
+  of its pattern. An `:every_step` stage could. An `:on_demand` stage could only if it has already
+  started that work, and then it keeps its input until it answers the cancellation.
+- **Who holds a frame that several stages could ask for?** Each of them, in full. What a stage holds
+  alone is reported beside that, and breaks a tie. A stage that waits on a stalled reader is charged
+  for its own input: the blame isn't passed downstream.
+- **May the graph change, or have a loop?** No. A new reader could ask for a frame that's already
+  gone, so the graph is fixed when the collector is made. A filter that feeds on its own last output
+  has to keep that frame itself.
+
+## Rules that must always hold
+1. A frame is never freed while any stage could still ask for it under its declared pattern.
+2. Once no stage could ask for a frame, the next collection frees it, and hands it back just once.
+3. A stage can't take back its declared progress.
+4. A stalled stage holds only the frames that its pattern covers.
+5. Work is canceled exactly when no stage could ask for its result, however far downstream that is.
+6. The stage that's named as holding the most memory does hold the most.
+7. A call that's refused changes nothing.
