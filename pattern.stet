@@ -1,0 +1,53 @@
+// Which frames of its input each step of a stage may ask for.
+
+// One more than the last frame number. It leaves room to add offsets to a number within an Int.
+pub const endless = 1 << 61
+
+// The number of a frame or a step, or `endless` for the end of something that has none.
+pub type Number = Int where 0 <= it <= endless
+pub type Offset = Int where -endless <= it <= endless
+
+// The numbers from `start` up to but not including `end`.
+pub data Span { start: Number, end: Number }
+
+pub fn Span.is_empty(self) -> Bool { @start >= @end }
+
+// Step n may ask for frame `n * stride + offset`, and for the `before` and `after` frames on each
+// side of it. With a stride of 0, every step asks for the same frames.
+pub data Pattern { stride: Number = 1, offset: Offset = 0, before: Number = 0, after: Number = 0 }
+
+pub spec fn Pattern.covers(self, step: Int, frame: Int) -> Bool {
+  center = step * @stride + @offset
+  center - @before <= frame <= center + @after
+}
+
+// Returns the frames that a step may ask for, apart from any whose numbers can't exist.
+pub fn Pattern.window(self, step: Number) -> Span {
+  claim never panics
+  claim every frame in 0..endless { (result.start <= frame < result.end) == @covers(step, frame) }
+
+  center = i128(step) * i128(@stride) + i128(@offset)
+  Span { start: clip(center - i128(@before)), end: clip(center + i128(@after) + 1) }
+}
+
+// Returns the first step whose window includes `frame` or lies after it, or `endless` if none does.
+internal fn Pattern.first_step_reaching(self, frame: Number) -> Number {
+  claim never panics
+  claim every step in 0..endless {
+    (step >= result) == (step * @stride + @offset + @after >= frame)
+  }
+
+  distance = frame - @offset - @after
+  if distance <= 0 { return 0 }
+  if @stride == 0 { return endless }
+
+  // Most strides are 1, and a division is the slowest part of a search.
+  min(if @stride == 1 { distance } else { distance.ceil_div(@stride) }, endless)
+}
+
+// Whether neighboring steps ask for some of the same frames.
+internal fn Pattern.overlaps(self) -> Bool { @before + @after >= @stride }
+
+fn clip(number: i128) -> Number {
+  if number < 0 { 0 } else if number > endless { endless } else { Int(number) }
+}

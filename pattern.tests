@@ -1,0 +1,25 @@
+test "a window surrounds the step's frame" {
+  expect Pattern {}.window(7) == Span { start: 7, end: 8 }
+  expect Pattern { before: 2, after: 1 }.window(7) == Span { start: 5, end: 9 }
+  expect Pattern { stride: 24, offset: 12 }.window(2) == Span { start: 60, end: 61 }
+  expect Pattern { stride: 0, offset: 3 }.window(900) == Span { start: 3, end: 4 }
+}
+
+test "a window stops at the first and last frame numbers" {
+  expect Pattern { before: 2, after: 2 }.window(0) == Span { start: 0, end: 3 }
+  expect Pattern { offset: -5 }.window(1).is_empty()
+  expect Pattern { after: endless }.window(4) == Span { start: 4, end: endless }
+  expect Pattern { stride: endless }.window(endless - 1).is_empty()
+}
+
+test "a frame between two windows is reached by the later one" {
+  thumbnails = Pattern { stride: 24, after: 1 }
+  expect thumbnails.first_step_reaching(25) == 1
+  expect thumbnails.first_step_reaching(26) == 2
+  expect Pattern { stride: 0 }.first_step_reaching(1) == endless
+}
+
+test "windows overlap when they're wider than the stride" {
+  expect Pattern { stride: 3, before: 1, after: 2 }.overlaps() and Pattern { stride: 0 }.overlaps()
+  expect not Pattern { stride: 3, before: 1, after: 1 }.overlaps() and not Pattern {}.overlaps()
+}
