@@ -1,0 +1,92 @@
+// How far one stage has got. Its fields can be changed only here, and only in one direction.
+import ./pattern { Number, Span, endless }
+
+// A stage starts its steps in order, and may finish them in any order.
+pub type Progress {
+  pub readonly next: Number,  // The steps before this have been started or given up.
+  pub readonly end: Number,   // The steps from this one on have been given up.
+  pub readonly running: Deque<Number>,
+}
+  claim every step in @running { step < @next }
+  claim every i in 0..@running.size {
+    every j in 0..i { @running[j] < @running[i] }
+  }
+
+  // A stage can't take back its progress, or return to a step that it finished or gave up.
+  claim every method { @next >= old @next and @end <= old @end }
+  claim every method {
+    every step: Int {
+      if @is_open(step) { (old self).is_open(step) }
+    }
+  }
+
+// Whether a step is running or may yet start, if it's wanted.
+pub spec fn Progress.is_open(self, step: Int) -> Bool { @next <= step < @end or @is_running(step) }
+
+pub spec fn Progress.is_running(self, step: Int) -> Bool {
+  any each in @running { each == step }
+}
+
+pub fn Progress.new(first: Number, end: Number) -> Progress {
+  Progress { next: first, end, running: Deque() }
+}
+
+// Gives up the unstarted steps before `step` and returns them, or returns none if that's a step
+// back.
+pub fn Progress.advance(edit self, step: Number) -> Span? {
+  claim (result is none) == (step < old @next)
+  claim identical(self, Progress { ..old self, next: max(step, old @next) })
+
+  if step < @next { return none }
+  Span { start: replace(edit @next, step), end: min(step, @end) }
+}
+
+// Gives up the unstarted steps from `end` on and returns them, or returns none if that adds steps.
+pub fn Progress.end_at(edit self, end: Number) -> Span? {
+  claim (result is none) == (end > old @end)
+  claim identical(self, Progress { ..old self, end: min(end, old @end) })
+
+  if end > @end { return none }
+  Span { start: max(end, @next), end: replace(edit @end, end) }
+}
+
+// Starts a step, and returns the steps that were passed over to reach it.
+pub fn Progress.start(edit self, step: Number) -> Span {
+  require @next <= step < @end
+  claim @next == step + 1 and @is_running(step)
+
+  @running.push_back(step)
+  Span { start: replace(edit @next, step + 1), end: step }
+}
+
+// Returns false if the step wasn't running.
+pub fn Progress.finish(edit self, step: Number) -> Bool {
+  claim result == (old self).is_running(step)
+  claim every other: Int {
+    @is_running(other) == (other != step and (old self).is_running(other))
+  }
+
+  at = @count_running_before(step)
+  if @running.get(at) != step { return false }
+  @running.remove(at)
+  prove every i in 0..@running.size {
+    @running[i] == (old @running)[if i < at { i } else { i + 1 }]
+  }
+
+  true
+}
+
+// Returns the first running step at or after `from`, or `endless` if there's none.
+pub fn Progress.next_running(self, from: Number) -> Number {
+  claim result >= from and (result == endless or @is_running(result))
+  claim every step in @running { step < from or step >= result }
+
+  @running.get(@count_running_before(from)) else endless
+}
+
+fn Progress.count_running_before(self, step: Number) -> Int {
+  claim 0 <= result <= @running.size
+  claim every i in 0..@running.size { (i < result) == (@running[i] < step) }
+
+  @running.size.partition_point(i => @running[i] < step)
+}
