@@ -2,6 +2,7 @@
 
 pub module
 
+import ./graph
 import ./pattern
 
 pub const endless = pattern.endless
@@ -10,3 +11,8 @@ pub type Number = pattern.Number
 pub type Offset = pattern.Offset
 pub type Span = pattern.Span
 pub type Pattern = pattern.Pattern
+pub type StageId = graph.StageId
+pub type Work = graph.Work
+pub type Input = graph.Input
+pub type Stage = graph.Stage
+pub type Graph = graph.Graph

@@ -1,0 +1,39 @@
+// What a pipeline declares before it runs: its stages, and how each one reads from the others.
+import ./pattern { Number, Pattern, endless }
+
+// Names a stage, and also the stream of frames that it makes. Use it only with the graph that it
+// came from, and with that graph's collectors.
+pub type StageId { internal index: Size }
+
+StageId is Equal
+
+// Which steps a stage does. Step n makes frame n of the stage's own stream, if it makes anything.
+pub type Work =
+  | every_step  // Each step matters for its own sake, as when it writes a file.
+  | on_demand   // A step matters only while another stage could ask for the frame that it makes.
+
+// A stage may list a source more than once, to read it in several patterns.
+pub data Input { source: StageId, pattern: Pattern = Pattern {} }
+
+// A stage's steps run from `first` up to but not including `end`.
+pub data Stage {
+  name: Text,
+  work: Work,
+  inputs: List<Input> = [],
+  first: Number = 0,
+  end: Number = endless,
+}
+
+pub type Graph { internal stages: List<Stage> }
+
+pub fn Graph.new() -> Graph { Graph { stages: [] } }
+
+// Adds a stage. It can only read from stages that were added before it, so a graph has no loops.
+pub fn Graph.add(edit self, take stage: Stage) -> StageId {
+  require stage.inputs.all(input => @has(input.source))
+
+  @stages.push(stage)
+  StageId { index: @stages.size - 1 }
+}
+
+pub fn Graph.has(self, stage: StageId) -> Bool { stage.index < @stages.size }
