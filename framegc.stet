@@ -2,6 +2,7 @@
 
 pub module
 
+import ./collector
 import ./graph
 import ./pattern
 
@@ -16,3 +17,7 @@ pub type Work = graph.Work
 pub type Input = graph.Input
 pub type Stage = graph.Stage
 pub type Graph = graph.Graph
+pub type Collector<T: Owned> = collector.Collector<T>
+pub type FrameId = collector.FrameId
+pub type Start = collector.Start
+pub type Refusal = collector.Refusal

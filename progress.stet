@@ -84,6 +84,15 @@ pub fn Progress.next_running(self, from: Number) -> Number {
   @running.get(@count_running_before(from)) else endless
 }
 
+// Returns the first step at or after `from` that's running or may yet start, or else `endless`.
+pub fn Progress.next_open(self, from: Number) -> Number {
+  claim result >= from and (result == endless or @is_open(result))
+  claim every step in from..result { not @is_open(step) }
+
+  unstarted = max(from, @next)
+  min(@next_running(from), if unstarted < @end { unstarted } else { endless })
+}
+
 fn Progress.count_running_before(self, step: Number) -> Int {
   claim 0 <= result <= @running.size
   claim every i in 0..@running.size { (i < result) == (@running[i] < step) }

@@ -1,0 +1,108 @@
+// Holds a pipeline's frames, and tells its stages which steps to do.
+import sorted { SortedMap }
+
+import ./graph { Graph, StageId }
+import ./needs { Needs, Reader }
+import ./pattern { Number, endless }
+
+// Names a frame by the stage that makes it, and so also names the step that makes it.
+pub data FrameId { stage: StageId, number: Number }
+
+pub type Start =
+  | started(Number)
+  | waiting(FrameId)  // The next step may ask for this frame, which hasn't been delivered yet.
+  | done              // The stage will never start another step, though some may still be running.
+
+// A call that's refused changes nothing.
+pub type Refusal = takes_back_progress | not_running | outside_pattern | not_ready | too_many_bytes
+
+Refusal is Shown {
+  fn text(self) -> Text {
+    match self {
+      :takes_back_progress => "a stage can't take back its progress"
+      :not_running => "that step isn't running"
+      :outside_pattern => "none of the stage's remaining steps may ask for that frame"
+      :not_ready => "that frame hasn't been delivered yet"
+      :too_many_bytes => "the sizes of the frames would add up to more than an Int can hold"
+    }
+  }
+}
+
+type Held<T: Owned> { frame: T, bytes: Size }
+
+// What the collector keeps for one stage's output.
+type Stream<T: Owned> { frames: SortedMap<Number, Held<T>> }
+
+// T is whatever stands for a frame, such as its pixels or a handle to a buffer. It's never copied.
+pub type Collector<T: Owned> {
+  needs: Needs,
+  streams: List<Stream<T>>,
+  pub readonly held_bytes: Int,
+}
+
+pub fn Collector.new(graph: Graph) -> Collector<T> {
+  streams = graph.stages.map(_ => Stream<T> { frames: SortedMap.new() })
+  Collector { needs: Needs.new(graph), streams, held_bytes: 0 }
+}
+
+// Returns the step that `start` would try, or none if the stage has none left that's wanted.
+pub fn Collector.next_step(self, stage: StageId) -> Number? {
+  step = @needs.next_wanted_step(stage.index, 0)
+  if step < endless { step } else { none }
+}
+
+// Starts the stage's next wanted step, if all of its input that will ever exist is here. The step
+// keeps that input until `deliver` or `finish` ends it, and other steps may start in the meantime.
+pub fn Collector.start(edit self, stage: StageId) -> Start {
+  step = @next_step(stage) else return :done
+  for input in @needs.nodes[stage.index].inputs {
+    window = input.pattern.window(step)
+    number = @needs.nodes[input.source.index].progress.next_open(window.start)
+    if number < window.end { return :waiting(FrameId { stage: input.source, number }) }
+  }
+
+  _ = @needs.nodes[stage.index].progress.start(step)
+  :started(step)
+}
+
+// Lends `stage` a frame that `source` made. It returns none if there will never be such a frame,
+// because it's past either end of the film or the source skipped it.
+pub fn Collector.get(self, stage: StageId, source: StageId, number: Int) -> read T? fails Refusal {
+  if not 0 <= number < endless { return none }
+  if not @may_ask(stage, source, number) { fail :outside_pattern }
+  if @streams[source.index].frames.get(number) is some(held) { return held.frame }
+  if @needs.nodes[source.index].progress.next_open(number) == number { fail :not_ready }
+  none
+}
+
+// Ends a running step, and stores the frame that it made. `bytes` is the memory that the frame
+// takes.
+pub fn Collector.deliver(edit self, stage: StageId, step: Number, take frame: T, bytes: Size)
+    fails Refusal {
+  total = @held_bytes.checked_add(bytes) else fail :too_many_bytes
+  @finish(stage, step)
+  _ = @streams[stage.index].frames.put(step, Held { frame, bytes })
+  @held_bytes = total
+}
+
+// Ends a running step that makes no frame, or that was abandoned.
+pub fn Collector.finish(edit self, stage: StageId, step: Number) fails Refusal {
+  if not @needs.nodes[stage.index].progress.finish(step) { fail :not_running }
+}
+
+// Declares that the stage will start no step before this one. Steps that are running carry on.
+pub fn Collector.advance(edit self, stage: StageId, step: Number) fails Refusal {
+  _ = @needs.nodes[stage.index].progress.advance(step) else fail :takes_back_progress
+}
+
+// Declares that the stage will start no step from `end` on. Steps that are running carry on.
+pub fn Collector.end_at(edit self, stage: StageId, end: Number) fails Refusal {
+  _ = @needs.nodes[stage.index].progress.end_at(end) else fail :takes_back_progress
+}
+
+fn Collector.may_ask(self, stage: StageId, source: StageId, number: Number) -> Bool {
+  @needs.nodes[stage.index].inputs.any(input => {
+    reader = Reader { stage: stage.index, pattern: input.pattern }
+    input.source == source and @needs.next_frame_for(reader, number) == number
+  })
+}

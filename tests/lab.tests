@@ -1,0 +1,31 @@
+// A small pipeline that the other tests share. A frame is just its own number.
+import framegc { Collector, Graph, Input, Pattern, Stage, StageId }
+
+// Denoise reads one frame on each side, and thumbnails read every fourth frame of denoise.
+pub data Lab { frames: Collector<Int>, scan: StageId, denoise: StageId, thumbnails: StageId }
+
+pub fn Lab.new() -> Lab {
+  var graph = Graph.new()
+  scan = graph.add(Stage { name: "scan", work: :on_demand, end: 12 })
+  nearby = Input { source: scan, pattern: Pattern { before: 1, after: 1 } }
+  denoise = graph.add(Stage { name: "denoise", work: :on_demand, inputs: [nearby], end: 12 })
+  sparse = Input { source: denoise, pattern: Pattern { stride: 4 } }
+  thumbnails = graph.add(Stage { name: "thumbnails", work: :every_step, inputs: [sparse], end: 3 })
+  Lab { frames: Collector.new(graph), scan, denoise, thumbnails }
+}
+
+// Does at most `count` of a stage's steps, and returns them.
+pub fn run(
+  edit frames: Collector<Int>,
+  stage: StageId,
+  count: Int,
+  bytes: Size = 100,
+) -> List<Int> {
+  var steps = List<Int>()
+  while steps.size < count and frames.start(stage) is :started(step) {
+    frames.deliver(stage, step, step, bytes)
+    steps.push(step)
+  }
+
+  steps
+}
