@@ -3,7 +3,8 @@ import sorted { SortedMap }
 
 import ./graph { Graph, StageId }
 import ./needs { Needs, Reader }
-import ./pattern { Number, endless }
+import ./pattern { Number, Span, endless }
+import ./suspects { Suspects }
 
 // Names a frame by the stage that makes it, and so also names the step that makes it.
 pub data FrameId { stage: StageId, number: Number }
@@ -28,6 +29,11 @@ Refusal is Shown {
   }
 }
 
+// A frame that no stage can ask for again. Drop it, or use its memory for another.
+pub data Freed<T: Owned> { stage: StageId, number: Number, frame: T }
+
+pub data Collection<T: Owned> { freed: List<Freed<T>> }
+
 type Held<T: Owned> { frame: T, bytes: Size }
 
 // What the collector keeps for one stage's output.
@@ -37,12 +43,14 @@ type Stream<T: Owned> { frames: SortedMap<Number, Held<T>> }
 pub type Collector<T: Owned> {
   needs: Needs,
   streams: List<Stream<T>>,
+  suspects: Suspects,
   pub readonly held_bytes: Int,
 }
 
 pub fn Collector.new(graph: Graph) -> Collector<T> {
   streams = graph.stages.map(_ => Stream<T> { frames: SortedMap.new() })
-  Collector { needs: Needs.new(graph), streams, held_bytes: 0 }
+  suspects = Suspects.new(graph.stages.size)
+  Collector { needs: Needs.new(graph), streams, suspects, held_bytes: 0 }
 }
 
 // Returns the step that `start` would try, or none if the stage has none left that's wanted.
@@ -61,7 +69,8 @@ pub fn Collector.start(edit self, stage: StageId) -> Start {
     if number < window.end { return :waiting(FrameId { stage: input.source, number }) }
   }
 
-  _ = @needs.nodes[stage.index].progress.start(step)
+  passed_over = @needs.nodes[stage.index].progress.start(step)
+  @suspects.add_input(@needs, stage.index, passed_over)
   :started(step)
 }
 
@@ -83,22 +92,56 @@ pub fn Collector.deliver(edit self, stage: StageId, step: Number, take frame: T,
   @finish(stage, step)
   _ = @streams[stage.index].frames.put(step, Held { frame, bytes })
   @held_bytes = total
+  @suspects.add(stage.index, Span { start: step, end: step + 1 })
 }
 
 // Ends a running step that makes no frame, or that was abandoned.
 pub fn Collector.finish(edit self, stage: StageId, step: Number) fails Refusal {
   if not @needs.nodes[stage.index].progress.finish(step) { fail :not_running }
+  @suspects.add_input(@needs, stage.index, Span { start: step, end: step + 1 })
 }
 
 // Declares that the stage will start no step before this one. Steps that are running carry on.
 pub fn Collector.advance(edit self, stage: StageId, step: Number) fails Refusal {
-  _ = @needs.nodes[stage.index].progress.advance(step) else fail :takes_back_progress
+  given_up = @needs.nodes[stage.index].progress.advance(step) else fail :takes_back_progress
+  @suspects.add_input(@needs, stage.index, given_up)
 }
 
 // Declares that the stage will start no step from `end` on. Steps that are running carry on.
 pub fn Collector.end_at(edit self, stage: StageId, end: Number) fails Refusal {
-  _ = @needs.nodes[stage.index].progress.end_at(end) else fail :takes_back_progress
+  given_up = @needs.nodes[stage.index].progress.end_at(end) else fail :takes_back_progress
+  @suspects.add_input(@needs, stage.index, given_up)
 }
+
+// Removes and returns every frame that no stage can ask for again. It takes time for what has
+// changed since the last collection, so it's cheap enough to call after every step.
+pub fn Collector.collect(edit self) -> Collection<T> {
+  var collection = Collection<T> { freed: [] }, spans = List<Span>()
+  while @suspects.pop(edit spans) is some(stage) {
+    for span in spans {
+      @free_unneeded(stage, span, edit collection.freed)
+      if @needs.nodes[stage].work is :on_demand {
+        @suspects.add_input(@needs, stage, @needs.nodes[stage].progress.unstarted_in(span))
+      }
+    }
+  }
+
+  collection
+}
+
+fn Collector.free_unneeded(edit self, stage: Size, span: Span, edit freed: List<Freed<T>>) {
+  edit stream = @streams[stage]
+  var from = span.start
+  while from < span.end and stream.next_held(from) is some(number) and number < span.end {
+    from = number + 1
+    if @needs.next_needed_frame(stage, number) == number { continue }
+    Held { frame, bytes } = stream.frames.remove(number) else panic("the frame was just found")
+    @held_bytes -= bytes
+    freed.push(Freed { stage: StageId { index: stage }, number, frame })
+  }
+}
+
+fn Stream.next_held(self, from: Number) -> Number? { @frames.iter().at_least(from).next()?.key }
 
 fn Collector.may_ask(self, stage: StageId, source: StageId, number: Number) -> Bool {
   @needs.nodes[stage.index].inputs.any(input => {

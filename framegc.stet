@@ -21,3 +21,5 @@ pub type Collector<T: Owned> = collector.Collector<T>
 pub type FrameId = collector.FrameId
 pub type Start = collector.Start
 pub type Refusal = collector.Refusal
+pub type Freed<T: Owned> = collector.Freed<T>
+pub type Collection<T: Owned> = collector.Collection<T>

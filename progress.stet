@@ -93,6 +93,11 @@ pub fn Progress.next_open(self, from: Number) -> Number {
   min(@next_running(from), if unstarted < @end { unstarted } else { endless })
 }
 
+// Returns those of `steps` that may yet start.
+pub fn Progress.unstarted_in(self, steps: Span) -> Span {
+  Span { start: max(steps.start, @next), end: min(steps.end, @end) }
+}
+
 fn Progress.count_running_before(self, step: Number) -> Int {
   claim 0 <= result <= @running.size
   claim every i in 0..@running.size { (i < result) == (@running[i] < step) }

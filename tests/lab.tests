@@ -29,3 +29,8 @@ pub fn run(
 
   steps
 }
+
+// Collects, and returns the numbers of the freed frames that `stage` made.
+pub fn collect_from(edit frames: Collector<Int>, stage: StageId) -> List<Int> {
+  frames.collect().freed.filter(freed => freed.stage == stage).map(freed => freed.frame)
+}
