@@ -32,12 +32,21 @@ Refusal is Shown {
 // A frame that no stage can ask for again. Drop it, or use its memory for another.
 pub data Freed<T: Owned> { stage: StageId, number: Number, frame: T }
 
-pub data Collection<T: Owned> { freed: List<Freed<T>> }
+pub data Collection<T: Owned> {
+  freed: List<Freed<T>>,
+
+  // The running steps whose results nobody can ask for. Each is reported once, and keeps its input
+  // until it's ended, since it may be reading that input now.
+  canceled: List<FrameId>,
+}
 
 type Held<T: Owned> { frame: T, bytes: Size }
 
 // What the collector keeps for one stage's output.
-type Stream<T: Owned> { frames: SortedMap<Number, Held<T>> }
+type Stream<T: Owned> {
+  frames: SortedMap<Number, Held<T>>,
+  canceled: Set<Number>,  // The running steps that have been reported as canceled.
+}
 
 // T is whatever stands for a frame, such as its pixels or a handle to a buffer. It's never copied.
 pub type Collector<T: Owned> {
@@ -48,7 +57,7 @@ pub type Collector<T: Owned> {
 }
 
 pub fn Collector.new(graph: Graph) -> Collector<T> {
-  streams = graph.stages.map(_ => Stream<T> { frames: SortedMap.new() })
+  streams = graph.stages.map(_ => Stream<T> { frames: SortedMap.new(), canceled: Set() })
   suspects = Suspects.new(graph.stages.size)
   Collector { needs: Needs.new(graph), streams, suspects, held_bytes: 0 }
 }
@@ -98,6 +107,7 @@ pub fn Collector.deliver(edit self, stage: StageId, step: Number, take frame: T,
 // Ends a running step that makes no frame, or that was abandoned.
 pub fn Collector.finish(edit self, stage: StageId, step: Number) fails Refusal {
   if not @needs.nodes[stage.index].progress.finish(step) { fail :not_running }
+  @streams[stage.index].canceled.swap_remove(step)
   @suspects.add_input(@needs, stage.index, Span { start: step, end: step + 1 })
 }
 
@@ -113,14 +123,16 @@ pub fn Collector.end_at(edit self, stage: StageId, end: Number) fails Refusal {
   @suspects.add_input(@needs, stage.index, given_up)
 }
 
-// Removes and returns every frame that no stage can ask for again. It takes time for what has
-// changed since the last collection, so it's cheap enough to call after every step.
+// Removes and returns every frame that no stage can ask for again, and reports the running steps
+// that have become needless. It takes time for what has changed since the last collection, so it's
+// cheap enough to call after every step.
 pub fn Collector.collect(edit self) -> Collection<T> {
-  var collection = Collection<T> { freed: [] }, spans = List<Span>()
+  var collection = Collection<T> { freed: [], canceled: [] }, spans = List<Span>()
   while @suspects.pop(edit spans) is some(stage) {
     for span in spans {
       @free_unneeded(stage, span, edit collection.freed)
       if @needs.nodes[stage].work is :on_demand {
+        @cancel_unneeded(stage, span, edit collection.canceled)
         @suspects.add_input(@needs, stage, @needs.nodes[stage].progress.unstarted_in(span))
       }
     }
@@ -138,6 +150,18 @@ fn Collector.free_unneeded(edit self, stage: Size, span: Span, edit freed: List<
     Held { frame, bytes } = stream.frames.remove(number) else panic("the frame was just found")
     @held_bytes -= bytes
     freed.push(Freed { stage: StageId { index: stage }, number, frame })
+  }
+}
+
+fn Collector.cancel_unneeded(edit self, stage: Size, span: Span, edit canceled: List<FrameId>) {
+  progress = @needs.nodes[stage].progress
+  var step = progress.next_running(span.start)
+  while step < span.end {
+    if @needs.next_needed_frame(stage, step) != step and @streams[stage].canceled.add(step) {
+      canceled.push(FrameId { stage: StageId { index: stage }, number: step })
+    }
+
+    step = progress.next_running(step + 1)
   }
 }
 
