@@ -1,4 +1,6 @@
 // Holds a pipeline's frames, and tells its stages which steps to do.
+part holdings
+
 import sorted { SortedMap }
 
 import ./graph { Graph, StageId }
@@ -44,6 +46,7 @@ type Held<T: Owned> { frame: T, bytes: Size }
 
 // What the collector keeps for one stage's output.
 type Stream<T: Owned> {
+  name: Text,
   frames: SortedMap<Number, Held<T>>,
   canceled: Set<Number>,  // The running steps that have been reported as canceled.
 }
@@ -57,7 +60,10 @@ pub type Collector<T: Owned> {
 }
 
 pub fn Collector.new(graph: Graph) -> Collector<T> {
-  streams = graph.stages.map(_ => Stream<T> { frames: SortedMap.new(), canceled: Set() })
+  streams = graph.stages.map(stage => {
+    Stream<T> { name: stage.name, frames: SortedMap.new(), canceled: Set() }
+  })
+
   suspects = Suspects.new(graph.stages.size)
   Collector { needs: Needs.new(graph), streams, suspects, held_bytes: 0 }
 }

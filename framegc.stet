@@ -23,3 +23,4 @@ pub type Start = collector.Start
 pub type Refusal = collector.Refusal
 pub type Freed<T: Owned> = collector.Freed<T>
 pub type Collection<T: Owned> = collector.Collection<T>
+pub type Holding = collector.Holding

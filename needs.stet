@@ -59,6 +59,18 @@ pub fn Needs.next_frame_for(self, reader: Reader, from: Number) -> Number {
   @find_frame_for(reader, from, edit answers)
 }
 
+// Sets `holders` to the stages that could still ask for a frame, with each one listed once.
+pub fn Needs.find_holders(self, source: Size, frame: Number, edit holders: List<Size>) {
+  var answers = Answers()
+  holders.clear()
+  for reader in @nodes[source].readers {
+    // A stage that reads a source in several patterns has its entries side by side.
+    if holders.last() != reader.stage and @find_frame_for(reader, frame, edit answers) == frame {
+      holders.push(reader.stage)
+    }
+  }
+}
+
 fn Needs.find_wanted_step(self, stage: Size, from: Number, edit answers: Answers) -> Number {
   node = @nodes[stage]
   start = max(from, node.progress.next)
