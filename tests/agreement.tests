@@ -1,0 +1,169 @@
+// Makes the same random calls on a collector and on the model, in random graphs.
+import framegc { Collector, FrameId, Graph, Input, Pattern, Stage, StageId, endless }
+import random { Rng }
+
+import ./model { Frame, Model, ModelInput, ModelStage }
+
+type Pair { real: Collector<Frame>, ids: List<StageId>, model: Model }
+
+test "a collector agrees with the model" (seed: Int) {
+  var rng = random.new(seed)
+  var pair = random_pair(edit rng)
+  for _ in 0..120 { pair.act(edit rng) }
+
+  // Once every stage has ended, nothing is left.
+  for index in 0..pair.ids.size {
+    pair.end_at(index, 0)
+    for step in pair.model.stages[index].running.keys() { pair.finish(index, step, none) }
+  }
+
+  pair.collect()
+  expect pair.real.held_bytes == 0
+}
+
+fn random_pair(edit rng: Rng) -> Pair {
+  var graph = Graph.new(), ids = List<StageId>(), stages = List<ModelStage>()
+  count = 2 + rng.below(4)
+  for index in 0..count {
+    input_count = if index == 0 { 0 } else { [0, 1, 1, 1, 2, 2, 3][rng.below(7)] }
+    inputs = List.filled_by(input_count, _ => random_input(edit rng, index))
+    is_on_demand = index < count - 1 and rng.below(4) > 0
+    first = rng.below(3)
+    end = if is_on_demand and rng.below(2) == 0 { endless } else { rng.below(16) }
+    stages.push(ModelStage { is_on_demand, inputs, next: first, end })
+    ids.push(graph.add(Stage {
+      name: "{index}",
+      work: if is_on_demand { :on_demand } else { :every_step },
+      inputs: inputs.map(input => real_input(input, ids)),
+      first,
+      end,
+    }))
+  }
+
+  Pair { real: Collector.new(graph), ids, model: Model { stages } }
+}
+
+fn random_input(edit rng: Rng, reader: Size) -> ModelInput {
+  ModelInput {
+    source: if rng.below(2) == 0 { reader - 1 } else { rng.below(reader) },
+    stride: [0, 1, 1, 1, 2, 3][rng.below(6)],
+    offset: rng.below(5) - 2,
+    before: [0, 0, 1, 2][rng.below(4)],
+    after: [0, 0, 1, 2][rng.below(4)],
+  }
+}
+
+fn real_input(input: ModelInput, ids: [StageId]) -> Input {
+  ModelInput { source, stride, offset, before, after } = input
+  Input { source: ids[source], pattern: Pattern { stride, offset, before, after } }
+}
+
+fn Pair.act(edit self, edit rng: Rng) {
+  index = rng.below(@ids.size)
+  stage = copy @model.stages[index]
+  step = rng.choice(stage.running.keys()) else rng.below(8)
+  match rng.below(40) {
+    0..=15 => @start(index)
+    16..=26 => @finish(index, step, rng.below(4))
+    27 => @finish(index, step, none)
+    28 | 29 => @advance(index, max(stage.next + rng.below(5) - 1, 0))
+    30 => @end_at(index, max(min(stage.end, 20) + 1 - rng.below(6), 0))
+    31 => @check_reads(index)
+    32 => @check_holdings()
+    else => @collect()
+  }
+
+  expect @real.held_bytes == @model.stages.sum(each => each.held.values().sum())
+}
+
+fn Pair.start(edit self, index: Size) {
+  wanted = @model.wanted_steps(index, @model.requests()).min()
+  expect @real.next_step(@ids[index]) == wanted
+  answer = @real.start(@ids[index])
+  step = wanted else {
+    expect answer == :done
+    return
+  }
+
+  if @model.window(index, step).filter(frame => @model.is_coming(frame)) is [(source, number), ..] {
+    expect answer == :waiting(FrameId { stage: @ids[source], number })
+  } else {
+    expect answer == :started(step)
+    @model.stages[index].next = step + 1
+    @model.stages[index].running.add(step)
+  }
+}
+
+// Ends a step, with a frame if it's given a size for one.
+fn Pair.finish(edit self, index: Size, step: Int, bytes: Int?) {
+  id = @ids[index]
+  if not @model.stages[index].running.swap_remove(step) {
+    expect @real.finish(id, step) fails :not_running
+    expect @real.deliver(id, step, (index, step), 1) fails :not_running
+  } else if bytes is some(size) {
+    @real.deliver(id, step, (index, step), size)
+    @model.stages[index].held[step] = size
+  } else {
+    @real.finish(id, step)
+  }
+}
+
+fn Pair.advance(edit self, index: Size, step: Int) {
+  if step < @model.stages[index].next {
+    expect @real.advance(@ids[index], step) fails :takes_back_progress
+  } else {
+    @real.advance(@ids[index], step)
+    @model.stages[index].next = step
+  }
+}
+
+fn Pair.end_at(edit self, index: Size, end: Int) {
+  if end > @model.stages[index].end {
+    expect @real.end_at(@ids[index], end) fails :takes_back_progress
+  } else {
+    @real.end_at(@ids[index], end)
+    @model.stages[index].end = end
+  }
+}
+
+fn Pair.collect(edit self) {
+  collection = @real.collect()
+  (freed, canceled) = @model.collect()
+  expect collection.freed.map(each => each.frame).sorted() == freed
+  expect collection.freed.all(each => each.frame == @frame(each.stage, each.number))
+  expect collection.canceled.map(job => @frame(job.stage, job.number)).sorted() == canceled
+}
+
+fn Pair.frame(self, stage: StageId, number: Int) -> Frame {
+  (@ids.find(stage) else panic("a collector names only its own stages"), number)
+}
+
+fn Pair.check_reads(self, index: Size) {
+  asked = @model.requests().by_stage[index]
+  for source, stage in @model.stages {
+    for number in 0..20 {
+      frame = (source, number)
+      if not asked.has(frame) {
+        expect @real.get(@ids[index], @ids[source], number) fails :outside_pattern
+      } else if @model.is_coming(frame) {
+        expect @real.get(@ids[index], @ids[source], number) fails :not_ready
+      } else if stage.held.has(number) {
+        expect @real.get(@ids[index], @ids[source], number) == frame
+      } else {
+        expect @real.get(@ids[index], @ids[source], number) is none
+      }
+    }
+  }
+}
+
+fn Pair.check_holdings(self) {
+  requests = @model.requests()
+  expected = List
+    .filled_by(@ids.size, index => ("{index}", @model.holding(index, requests)))
+    .filter(((_, (frames, _, _))) => frames > 0)
+    .sorted_by(((_, (_, bytes, sole_bytes))) => (-bytes, -sole_bytes))
+
+  holdings = @real.holdings()
+  expect holdings.map(each => (each.name, (each.frames, each.bytes, each.sole_bytes))) == expected
+  expect @real.top_holder() == holdings.first()
+}

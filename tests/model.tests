@@ -1,0 +1,103 @@
+// A slow collector that's written from the rules alone. It lists every step that each stage could
+// still do, and every frame in their windows, and it calls none of the package's code.
+
+pub data ModelInput { source: Size, stride: Int, offset: Int, before: Int, after: Int }
+
+pub data ModelStage {
+  is_on_demand: Bool,
+  inputs: List<ModelInput>,
+  next: Int,
+  end: Int,
+  running: Set<Int> = Set(),
+  canceled: Set<Int> = Set(),
+  held: Map<Int, Int> = Map(),  // The size of each frame in memory.
+}
+
+// A stage and a frame number.
+pub type Frame = (Size, Int)
+
+pub data Model { stages: List<ModelStage> }
+
+// The frames that each stage could still ask for.
+pub data Requests { by_stage: List<Set<Frame>> }
+
+pub fn Requests.has(self, frame: Frame) -> Bool { @by_stage.any(frames => frames.has(frame)) }
+
+pub fn Model.requests(self) -> Requests {
+  var requests = Requests { by_stage: List.filled(@stages.size, Set<Frame>()) }
+  for index in reverse 0..@stages.size {
+    for step in @wanted_steps(index, requests) + @stages[index].running.keys() {
+      requests.by_stage[index].extend(@window(index, step))
+    }
+  }
+
+  requests
+}
+
+pub fn Model.window(self, index: Size, step: Int) -> List<Frame> {
+  var frames = List<Frame>()
+  for input in @stages[index].inputs {
+    for distance in -input.before..=input.after {
+      frames.push((input.source, step * input.stride + input.offset + distance))
+    }
+  }
+
+  frames
+}
+
+pub fn Model.wanted_steps(self, index: Size, requests: Requests) -> List<Int> {
+  stage = @stages[index]
+  var steps = List<Int>()
+  if not stage.is_on_demand {
+    for step in stage.next..stage.end { steps.push(step) }
+    return steps
+  }
+
+  for frames in requests.by_stage {
+    for (source, number) in frames {
+      if source == index and stage.next <= number < stage.end { steps.push(number) }
+    }
+  }
+
+  steps
+}
+
+pub fn Model.is_coming(self, frame: Frame) -> Bool {
+  (source, number) = frame
+  stage = @stages[source]
+  stage.running.has(number) or stage.next <= number < stage.end
+}
+
+// Returns the frames that are freed and the steps that are newly canceled, both sorted.
+pub fn Model.collect(edit self) -> (List<Frame>, List<Frame>) {
+  requests = @requests()
+  var freed = List<Frame>(), canceled = List<Frame>()
+  for index in 0..@stages.size {
+    edit stage = @stages[index]
+    for number in stage.held.keys().sorted() {
+      if requests.has((index, number)) { continue }
+      _ = stage.held.swap_remove(number)
+      freed.push((index, number))
+    }
+
+    for step in stage.running.keys().sorted() {
+      is_needless = stage.is_on_demand and not requests.has((index, step))
+      if is_needless and stage.canceled.add(step) { canceled.push((index, step)) }
+    }
+  }
+
+  (freed, canceled)
+}
+
+// Returns the number of frames that a stage holds, their bytes, and the bytes that it holds alone.
+pub fn Model.holding(self, index: Size, requests: Requests) -> (Int, Int, Int) {
+  var frames = 0, bytes = 0, sole_bytes = 0
+  for frame in requests.by_stage[index] {
+    size = @stages[frame.0].held.get(frame.1) else continue
+    frames += 1
+    bytes += size
+    if requests.by_stage.count(asked => asked.has(frame)) == 1 { sole_bytes += size }
+  }
+
+  (frames, bytes, sole_bytes)
+}
