@@ -30,10 +30,10 @@ pub fn Graph.new() -> Graph { Graph { stages: [] } }
 
 // Adds a stage. It can only read from stages that were added before it, so a graph has no loops.
 pub fn Graph.add(edit self, take stage: Stage) -> StageId {
-  require stage.inputs.all(input => @has(input.source))
+  if stage.inputs.any(input => input.source.index >= @stages.size) {
+    panic("a stage's input comes from another graph")
+  }
 
   @stages.push(stage)
   StageId { index: @stages.size - 1 }
 }
-
-pub fn Graph.has(self, stage: StageId) -> Bool { stage.index < @stages.size }
