@@ -70,6 +70,9 @@ pub fn Collector.new(graph: Graph) -> Collector<T> {
 
 // Returns the step that `start` would try, or none if the stage has none left that's wanted.
 pub fn Collector.next_step(self, stage: StageId) -> Number? {
+  claim if result is some(first) { @needs.is_wanted(stage.index, first) }
+  claim every earlier in 0..(result else endless) { not @needs.is_wanted(stage.index, earlier) }
+
   step = @needs.next_wanted_step(stage.index, 0)
   if step < endless { step } else { none }
 }
@@ -119,12 +122,16 @@ pub fn Collector.finish(edit self, stage: StageId, step: Number) fails Refusal {
 
 // Declares that the stage will start no step before this one. Steps that are running carry on.
 pub fn Collector.advance(edit self, stage: StageId, step: Number) fails Refusal {
+  claim fails == (step < (old @needs).nodes[stage.index].progress.next)
+
   given_up = @needs.nodes[stage.index].progress.advance(step) else fail :takes_back_progress
   @suspects.add_input(@needs, stage.index, given_up)
 }
 
 // Declares that the stage will start no step from `end` on. Steps that are running carry on.
 pub fn Collector.end_at(edit self, stage: StageId, end: Number) fails Refusal {
+  claim fails == (end > (old @needs).nodes[stage.index].progress.end)
+
   given_up = @needs.nodes[stage.index].progress.end_at(end) else fail :takes_back_progress
   @suspects.add_input(@needs, stage.index, given_up)
 }
@@ -133,6 +140,10 @@ pub fn Collector.end_at(edit self, stage: StageId, end: Number) fails Refusal {
 // that have become needless. It takes time for what has changed since the last collection, so it's
 // cheap enough to call after every step.
 pub fn Collector.collect(edit self) -> Collection<T> {
+  claim identical(@needs, old @needs)
+  claim every each in result.freed { not @needs.is_needed(each.stage.index, each.number) }
+  claim every job in result.canceled { not @needs.is_needed(job.stage.index, job.number) }
+
   var collection = Collection<T> { freed: [], canceled: [] }, spans = List<Span>()
   while @suspects.pop(edit spans) is some(stage) {
     for span in spans {
@@ -148,6 +159,10 @@ pub fn Collector.collect(edit self) -> Collection<T> {
 }
 
 fn Collector.free_unneeded(edit self, stage: Size, span: Span, edit freed: List<Freed<T>>) {
+  proved require every each in freed { not @needs.is_needed(each.stage.index, each.number) }
+  claim every each in freed { not @needs.is_needed(each.stage.index, each.number) }
+  claim identical(@needs, old @needs)
+
   edit stream = @streams[stage]
   var from = span.start
   while from < span.end and stream.next_held(from) is some(number) and number < span.end {
@@ -160,6 +175,10 @@ fn Collector.free_unneeded(edit self, stage: Size, span: Span, edit freed: List<
 }
 
 fn Collector.cancel_unneeded(edit self, stage: Size, span: Span, edit canceled: List<FrameId>) {
+  proved require every job in canceled { not @needs.is_needed(job.stage.index, job.number) }
+  claim every job in canceled { not @needs.is_needed(job.stage.index, job.number) }
+  claim identical(@needs, old @needs)
+
   progress = @needs.nodes[stage].progress
   var step = progress.next_running(span.start)
   while step < span.end {

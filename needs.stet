@@ -4,9 +4,6 @@
 // this number?". Since a later step never has an earlier window, a stage can answer that by putting
 // one such question to each of its readers. So the answer is exact, and its cost doesn't depend on
 // the length of the film, the width of a window or the size of a stride.
-//
-// A step is *wanted* if it hasn't started and is still worth starting, and *live* if it's wanted or
-// running. A frame is *needed* if it's in the window of a live step.
 import ./graph { Graph, Input, Work }
 import ./pattern { Number, Pattern, endless }
 import ./progress { Progress }
@@ -21,6 +18,49 @@ pub data Needs { nodes: List<Node> }
 
 // The answers that one search has found so far, by stage and starting frame.
 type Answers = Map<(Size, Number), Number>
+
+// Whether a step hasn't started, and is still worth starting.
+pub spec fn Needs.is_wanted(self, stage: Int, step: Int) -> Bool {
+  decreases (@nodes.size - stage, 1)
+
+  0 <= stage < @nodes.size
+    and @nodes[stage].progress.next <= step < @nodes[stage].progress.end
+    and (@nodes[stage].work is :every_step or @is_needed(stage, step))
+}
+
+pub spec fn Needs.is_live(self, stage: Int, step: Int) -> Bool {
+  decreases (@nodes.size - stage, 2)
+
+  0 <= stage < @nodes.size and (@nodes[stage].progress.is_running(step) or @is_wanted(stage, step))
+}
+
+// Whether one reader could still ask for a frame.
+pub spec fn Needs.could_ask(self, reader: Reader, frame: Int) -> Bool {
+  decreases (@nodes.size - reader.stage, 3)
+
+  reader.stage < @nodes.size and any step in 0..endless {
+    @is_live(reader.stage, step) and reader.pattern.covers(step, frame)
+  }
+}
+
+// Whether any stage could still ask for a frame.
+pub spec fn Needs.is_needed(self, source: Int, frame: Int) -> Bool {
+  decreases (@nodes.size - source, 0)
+
+  0 <= source < @nodes.size and any reader in @nodes[source].readers {
+    source < reader.stage < @nodes.size and @could_ask(reader, frame)
+  }
+}
+
+spec fn Needs.is_next_needed(self, source: Int, from: Int, found: Int) -> Bool {
+  from <= found
+    and (found == endless or @is_needed(source, found))
+    and every frame in from..found { not @is_needed(source, frame) }
+}
+
+spec fn Needs.agrees_with(self, answers: Answers) -> Bool {
+  every key, found in answers { @is_next_needed(key.0, key.1, found) }
+}
 
 pub fn Needs.new(graph: Graph) -> Needs {
   var nodes = List<Node>()
@@ -40,6 +80,9 @@ pub fn Needs.new(graph: Graph) -> Needs {
 // none.
 
 pub fn Needs.next_wanted_step(self, stage: Size, from: Number) -> Number {
+  claim from <= result and (result == endless or @is_wanted(stage, result))
+  claim every step in from..result { not @is_wanted(stage, step) }
+
   var answers = Answers()
   @find_wanted_step(stage, from, edit answers)
 }
@@ -50,11 +93,15 @@ pub fn Needs.next_live_step(self, stage: Size, from: Number) -> Number {
 }
 
 pub fn Needs.next_needed_frame(self, source: Size, from: Number) -> Number {
+  claim @is_next_needed(source, from, result)
+
   var answers = Answers()
   @find_needed_frame(source, from, edit answers)
 }
 
 pub fn Needs.next_frame_for(self, reader: Reader, from: Number) -> Number {
+  claim from == endless or (result == from) == @could_ask(reader, from)
+
   var answers = Answers()
   @find_frame_for(reader, from, edit answers)
 }
@@ -64,6 +111,8 @@ pub fn Needs.find_holders(self, source: Size, frame: Number, edit holders: List<
   var answers = Answers()
   holders.clear()
   for reader in @nodes[source].readers {
+    invariant @agrees_with(answers)
+
     // A stage that reads a source in several patterns has its entries side by side.
     if holders.last() != reader.stage and @find_frame_for(reader, frame, edit answers) == frame {
       holders.push(reader.stage)
@@ -72,6 +121,12 @@ pub fn Needs.find_holders(self, source: Size, frame: Number, edit holders: List<
 }
 
 fn Needs.find_wanted_step(self, stage: Size, from: Number, edit answers: Answers) -> Number {
+  decreases (max(@nodes.size - stage, 0), 2)
+  proved require @agrees_with(answers)
+  claim @agrees_with(answers)
+  claim from <= result and (result == endless or @is_wanted(stage, result))
+  claim every step in from..result { not @is_wanted(stage, step) }
+
   node = @nodes[stage]
   start = max(from, node.progress.next)
   if start >= node.progress.end { return endless }
@@ -87,6 +142,12 @@ fn Needs.find_wanted_step(self, stage: Size, from: Number, edit answers: Answers
 }
 
 fn Needs.find_live_step(self, stage: Size, from: Number, edit answers: Answers) -> Number {
+  decreases (max(@nodes.size - stage, 0), 3)
+  proved require @agrees_with(answers)
+  claim @agrees_with(answers)
+  claim from <= result and (result == endless or @is_live(stage, result))
+  claim every step in from..result { not @is_live(stage, step) }
+
   progress = @nodes[stage].progress
 
   // Every running step comes before every step that hasn't started.
@@ -98,9 +159,23 @@ fn Needs.find_live_step(self, stage: Size, from: Number, edit answers: Answers) 
   @find_wanted_step(stage, from, edit answers)
 }
 
+// allow(deep-input): a search goes only as deep as the longest run of on-demand stages.
 fn Needs.find_needed_frame(self, source: Size, from: Number, edit answers: Answers) -> Number {
+  decreases (max(@nodes.size - source, 0), 0)
+  proved require @agrees_with(answers)
+  claim @agrees_with(answers) and @is_next_needed(source, from, result)
+  claim terminates
+
   var first: Number = endless
-  for reader in @nodes[source].readers {
+  readers = @nodes[source].readers
+  for at, reader in readers {
+    invariant @agrees_with(answers)
+    invariant from <= first and (first == endless or @is_needed(source, first))
+    invariant every i in 0..at {
+      every frame in from..first { not @could_ask(readers[i], frame) }
+    }
+
+    if reader.stage <= source { panic("a stage's readers come after it") }
     first = min(first, @find_frame_for(reader, from, edit answers))
     if first == from { break }
   }
@@ -111,6 +186,10 @@ fn Needs.find_needed_frame(self, source: Size, from: Number, edit answers: Answe
 // Paths through the graph meet at a stage with several inputs. Without this, a search would take
 // twice as long for each time that the pipeline splits and joins.
 fn Needs.find_needed_frame_once(self, source: Size, from: Number, edit answers: Answers) -> Number {
+  decreases (max(@nodes.size - source, 0), 1)
+  proved require @agrees_with(answers)
+  claim @agrees_with(answers) and @is_next_needed(source, from, result)
+
   if answers.get((source, from)) is some(known) { return known }
   frame = @find_needed_frame(source, from, edit answers)
   answers[(source, from)] = frame
@@ -118,6 +197,12 @@ fn Needs.find_needed_frame_once(self, source: Size, from: Number, edit answers: 
 }
 
 fn Needs.find_frame_for(self, reader: Reader, from: Number, edit answers: Answers) -> Number {
+  decreases (max(@nodes.size - reader.stage, 0), 4)
+  proved require @agrees_with(answers)
+  claim @agrees_with(answers)
+  claim from <= result and (result == endless or @could_ask(reader, result))
+  claim every frame in from..result { not @could_ask(reader, frame) }
+
   step = @find_live_step(reader.stage, reader.pattern.first_step_reaching(from), edit answers)
   if step == endless { endless } else { max(from, reader.pattern.window(step).start) }
 }
