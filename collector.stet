@@ -50,6 +50,7 @@ type Stream<T: Owned> {
   frames: SortedMap<Number, Held<T>>,
   canceled: Set<Number>,  // The running steps that have been reported as canceled.
 }
+  claim @frames.is_valid()
 
 // T is whatever stands for a frame, such as its pixels or a handle to a buffer. It's never copied.
 pub type Collector<T: Owned> {
@@ -57,6 +58,28 @@ pub type Collector<T: Owned> {
   streams: List<Stream<T>>,
   suspects: Suspects,
   pub readonly held_bytes: Int,
+}
+  // No call takes back any stage's progress.
+  claim every pub method {
+    @needs.nodes.size == (old @needs).nodes.size and every stage, node in @needs.nodes {
+      before = (old @needs).nodes[stage].progress
+      node.progress.next >= before.next and node.progress.end <= before.end
+    }
+  }
+
+spec fn Collector.holds(self, stage: Int, number: Number) -> Bool {
+  0 <= stage < @streams.size and @streams[stage].frames.has(number)
+}
+
+// Whether each frame that was in memory is still there, if any stage could ask for it.
+spec fn Collector.keeps_needed(self, before: Collector<T>) -> Bool {
+  every stage: Int {
+    every number: Number {
+      if before.holds(stage, number) and before.needs.is_needed(stage, number) {
+        @holds(stage, number)
+      }
+    }
+  }
 }
 
 pub fn Collector.new(graph: Graph) -> Collector<T> {
@@ -106,6 +129,8 @@ pub fn Collector.get(self, stage: StageId, source: StageId, number: Int) -> read
 // takes.
 pub fn Collector.deliver(edit self, stage: StageId, step: Number, take frame: T, bytes: Size)
     fails Refusal {
+  claim if fails { identical(self, old self) }
+
   total = @held_bytes.checked_add(bytes) else fail :too_many_bytes
   @finish(stage, step)
   _ = @streams[stage.index].frames.put(step, Held { frame, bytes })
@@ -115,6 +140,8 @@ pub fn Collector.deliver(edit self, stage: StageId, step: Number, take frame: T,
 
 // Ends a running step that makes no frame, or that was abandoned.
 pub fn Collector.finish(edit self, stage: StageId, step: Number) fails Refusal {
+  claim if fails { identical(self, old self) }
+
   if not @needs.nodes[stage.index].progress.finish(step) { fail :not_running }
   @streams[stage.index].canceled.swap_remove(step)
   @suspects.add_input(@needs, stage.index, Span { start: step, end: step + 1 })
@@ -123,6 +150,7 @@ pub fn Collector.finish(edit self, stage: StageId, step: Number) fails Refusal {
 // Declares that the stage will start no step before this one. Steps that are running carry on.
 pub fn Collector.advance(edit self, stage: StageId, step: Number) fails Refusal {
   claim fails == (step < (old @needs).nodes[stage.index].progress.next)
+  claim if fails { identical(self, old self) }
 
   given_up = @needs.nodes[stage.index].progress.advance(step) else fail :takes_back_progress
   @suspects.add_input(@needs, stage.index, given_up)
@@ -131,6 +159,7 @@ pub fn Collector.advance(edit self, stage: StageId, step: Number) fails Refusal 
 // Declares that the stage will start no step from `end` on. Steps that are running carry on.
 pub fn Collector.end_at(edit self, stage: StageId, end: Number) fails Refusal {
   claim fails == (end > (old @needs).nodes[stage.index].progress.end)
+  claim if fails { identical(self, old self) }
 
   given_up = @needs.nodes[stage.index].progress.end_at(end) else fail :takes_back_progress
   @suspects.add_input(@needs, stage.index, given_up)
@@ -140,6 +169,7 @@ pub fn Collector.end_at(edit self, stage: StageId, end: Number) fails Refusal {
 // that have become needless. It takes time for what has changed since the last collection, so it's
 // cheap enough to call after every step.
 pub fn Collector.collect(edit self) -> Collection<T> {
+  claim @keeps_needed(old self)
   claim identical(@needs, old @needs)
   claim every each in result.freed { not @needs.is_needed(each.stage.index, each.number) }
   claim every job in result.canceled { not @needs.is_needed(job.stage.index, job.number) }
@@ -159,6 +189,7 @@ pub fn Collector.collect(edit self) -> Collection<T> {
 }
 
 fn Collector.free_unneeded(edit self, stage: Size, span: Span, edit freed: List<Freed<T>>) {
+  claim @keeps_needed(old self)
   proved require every each in freed { not @needs.is_needed(each.stage.index, each.number) }
   claim every each in freed { not @needs.is_needed(each.stage.index, each.number) }
   claim identical(@needs, old @needs)

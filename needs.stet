@@ -62,10 +62,30 @@ spec fn Needs.agrees_with(self, answers: Answers) -> Bool {
   every key, found in answers { @is_next_needed(key.0, key.1, found) }
 }
 
+spec fn lists_reader(nodes: [Node], stage: Int, input: Input) -> Bool {
+  input.source.index < min(stage, nodes.size) and any reader in nodes[input.source.index].readers {
+    reader.stage == stage and reader.pattern == input.pattern
+  }
+}
+
+spec fn lists_readers(nodes: [Node], graph: Graph) -> Bool {
+  every index, stage in graph.stages {
+    index >= nodes.size or every input in stage.inputs { lists_reader(nodes, index, input) }
+  }
+}
+
 pub fn Needs.new(graph: Graph) -> Needs {
+  // No declared input is overlooked.
+  claim result.nodes.size == graph.stages.size and lists_readers(result.nodes, graph)
+
   var nodes = List<Node>()
   for index, stage in graph.stages {
-    for input in stage.inputs {
+    invariant nodes.size == index and lists_readers(nodes, graph)
+
+    for at, input in stage.inputs {
+      invariant nodes.size == index and lists_readers(nodes, graph)
+      invariant every i in 0..at { lists_reader(nodes, index, stage.inputs[i]) }
+
       nodes[input.source.index].readers.push(Reader { stage: index, pattern: input.pattern })
     }
 

@@ -62,6 +62,7 @@ pub fn Progress.start(edit self, step: Number) -> Span {
 // Returns false if the step wasn't running.
 pub fn Progress.finish(edit self, step: Number) -> Bool {
   claim result == (old self).is_running(step)
+  claim result or identical(self, old self)
   claim every other: Int {
     @is_running(other) == (other != step and (old self).is_running(other))
   }
