@@ -189,8 +189,8 @@ pub fn Collector.collect(edit self) -> Collection<T> {
 }
 
 fn Collector.free_unneeded(edit self, stage: Size, span: Span, edit freed: List<Freed<T>>) {
-  claim @keeps_needed(old self)
   proved require every each in freed { not @needs.is_needed(each.stage.index, each.number) }
+  claim @keeps_needed(old self)
   claim every each in freed { not @needs.is_needed(each.stage.index, each.number) }
   claim identical(@needs, old @needs)
 

@@ -28,6 +28,7 @@ pub spec fn Needs.is_wanted(self, stage: Int, step: Int) -> Bool {
     and (@nodes[stage].work is :every_step or @is_needed(stage, step))
 }
 
+// Whether a step is running or wanted, and so could ask for its window.
 pub spec fn Needs.is_live(self, stage: Int, step: Int) -> Bool {
   decreases (@nodes.size - stage, 2)
 
@@ -80,10 +81,7 @@ pub fn Needs.new(graph: Graph) -> Needs {
 
   var nodes = List<Node>()
   for index, stage in graph.stages {
-    invariant nodes.size == index and lists_readers(nodes, graph)
-
     for at, input in stage.inputs {
-      invariant nodes.size == index and lists_readers(nodes, graph)
       invariant every i in 0..at { lists_reader(nodes, index, stage.inputs[i]) }
 
       nodes[input.source.index].readers.push(Reader { stage: index, pattern: input.pattern })
@@ -96,7 +94,7 @@ pub fn Needs.new(graph: Graph) -> Needs {
   Needs { nodes }
 }
 
-// Each of these four returns the first such number at or after `from`, or `endless` if there's
+// Each `next_` method returns the first such number at or after `from`, or `endless` if there's
 // none.
 
 pub fn Needs.next_wanted_step(self, stage: Size, from: Number) -> Number {
@@ -131,8 +129,6 @@ pub fn Needs.find_holders(self, source: Size, frame: Number, edit holders: List<
   var answers = Answers()
   holders.clear()
   for reader in @nodes[source].readers {
-    invariant @agrees_with(answers)
-
     // A stage that reads a source in several patterns has its entries side by side.
     if holders.last() != reader.stage and @find_frame_for(reader, frame, edit answers) == frame {
       holders.push(reader.stage)
@@ -187,14 +183,7 @@ fn Needs.find_needed_frame(self, source: Size, from: Number, edit answers: Answe
   claim terminates
 
   var first: Number = endless
-  readers = @nodes[source].readers
-  for at, reader in readers {
-    invariant @agrees_with(answers)
-    invariant from <= first and (first == endless or @is_needed(source, first))
-    invariant every i in 0..at {
-      every frame in from..first { not @could_ask(readers[i], frame) }
-    }
-
+  for reader in @nodes[source].readers {
     if reader.stage <= source { panic("a stage's readers come after it") }
     first = min(first, @find_frame_for(reader, from, edit answers))
     if first == from { break }
