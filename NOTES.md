@@ -21,3 +21,16 @@ SPEC.md is a brief, so these are decisions that the owner may want to change.
 5. Work is canceled exactly when no stage could ask for its result, however far downstream that is.
 6. The stage that's named as holding the most memory does hold the most.
 7. A call that's refused changes nothing.
+
+## Other rules
+- Starting a step is progress: after step 7 starts, `advance` to 7 is refused.
+- Advancing to where a stage already is, or past its end, is allowed.
+- A step that failed stays running, with its input, so that it can be tried again. Once it's been
+  finished, it can't be.
+- A step runs even if some or all of its input was skipped or lies off the end of the film.
+- `get` of a number below 0, or from `endless` on, returns none whatever the pattern is.
+- A stage may `get` what its unstarted steps cover, so a simple reader needs only `get` and `advance`.
+- A canceled step may still deliver. The next collection frees its frame.
+- A frame that's waiting for the next collection counts in `held_bytes`, but against no stage.
+- A delivery is refused if it would take `held_bytes` past the largest Int.
+- Names needn't be unique, since a stage is known by its id.

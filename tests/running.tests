@@ -63,3 +63,9 @@ test "a size that would overflow the total is refused, and its step goes on runn
   frames.deliver(scan, 127, 127, 5)
   expect frames.held_bytes == 127 * (1 << 56) + 5
 }
+
+test "a refusal says what was wrong" {
+  var lab = Lab.new(), message = ""
+  lab.frames.finish(lab.scan, 0) catch refusal { message = "{refusal}" }
+  expect message == "that step isn't running"
+}
