@@ -78,7 +78,7 @@ with 1,000 on-demand stages in a row. (100,000 in a row work, and a million over
 - A collection never frees a frame that a stage could still ask for, and never cancels a step whose
   frame one could. That takes in every declared input, and needs that pass through on-demand stages.
 - `next_step` gives exactly the first step that's still wanted.
-- No call takes back a stage's progress. `advance` and `end_at` fail exactly when they would.
+- No call takes back a stage's progress. `advance` and `end_at` fail exactly when asked to.
 - A `deliver`, `finish`, `advance` or `end_at` that's refused changes nothing.
 
 The collector's proofs are checked for the frame types that this project uses.
@@ -87,6 +87,7 @@ The collector's proofs are checked for the frame types that this project uses.
 These are compared with a brute-force model, on random graphs and calls:
 - The next collection frees every frame that nobody could ask for, and hands it back once. So a
   stalled stage holds only what its pattern covers.
+- A frame that nobody could ask for stays that way, whatever calls come later.
 - Every needless running step is reported, once.
 - A new collector begins with each stage's `work`, `first` and `end` as they were declared.
 - The answers of `start`, `get`, `holdings`, `top_holder` and `held_bytes`.

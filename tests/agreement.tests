@@ -4,7 +4,7 @@ import random { Rng }
 
 import ./model { Frame, Model, ModelInput, ModelStage }
 
-type Pair { real: Collector<Frame>, ids: List<StageId>, model: Model }
+type Pair { real: Collector<Frame>, ids: List<StageId>, model: Model, freed: List<Frame> = [] }
 
 test "a collector agrees with the model" (seed: Int) {
   var rng = random.new(seed)
@@ -19,6 +19,20 @@ test "a collector agrees with the model" (seed: Int) {
 
   pair.collect()
   expect pair.real.held_bytes == 0
+}
+
+// This doesn't rely on the model's idea of which frames are needed.
+test "no stage is ever allowed to ask for a frame that was freed earlier" (seed: Int) {
+  var rng = random.new(seed)
+  var pair = random_pair(edit rng)
+  for _ in 0..120 {
+    pair.act(edit rng)
+    for (source, number) in pair.freed {
+      for id in pair.ids {
+        expect pair.real.get(id, pair.ids[source], number) fails :outside_pattern
+      }
+    }
+  }
 }
 
 fn random_pair(edit rng: Rng) -> Pair {
@@ -128,6 +142,7 @@ fn Pair.end_at(edit self, index: Size, end: Int) {
 
 fn Pair.collect(edit self) {
   collection = @real.collect()
+  @freed += collection.freed.map(each => each.frame)
   (freed, canceled) = @model.collect()
   expect collection.freed.map(each => each.frame).sorted() == freed
   expect collection.freed.all(each => each.frame == @frame(each.stage, each.number))
