@@ -4,12 +4,46 @@ import random { Rng }
 
 import ./model { Frame, Model, ModelInput, ModelStage }
 
-type Pair { real: Collector<Frame>, ids: List<StageId>, model: Model, freed: List<Frame> = [] }
+type Pair {
+  real: Collector<Frame>,
+  ids: List<StageId>,
+  origins: List<Int>,  // Each stage's steps and frames are numbered from near its origin.
+  model: Model,
+  freed: List<Frame> = [],
+}
 
-test "a collector agrees with the model" (seed: Int) {
+// What a random graph is drawn from.
+data Shape {
+  stage_counts: List<Int> = [2, 3, 4, 5],
+  strides: List<Int> = [0, 1, 1, 1, 2, 3],
+  margins: List<Int> = [0, 0, 1, 2],
+  origins: List<Int> = [0],
+
+  // The model lists every wanted step, and those multiply along endless stages.
+  has_endless_stages: Bool = true,
+}
+
+test "a collector agrees with the model" (seed: Int) { compare(Shape {}, seed, calls: 120) }
+
+test "it agrees on graphs of up to twelve stages" (seed: Int) {
+  set_time_limit(120s)
+  compare(Shape { stage_counts: [6, 8, 10, 12], has_endless_stages: false }, seed, calls: 300)
+}
+
+test "it agrees on wide windows, which may overlap, touch or leave gaps" (seed: Int) {
+  set_time_limit(120s)
+  shape = Shape { stage_counts: [2, 3, 4], strides: [0, 1, 1, 2, 4, 7], margins: [0, 1, 3, 6, 10] }
+  compare(Shape { ..shape, has_endless_stages: false }, seed, calls: 240)
+}
+
+test "it agrees on stages that start at large numbers, or run into the last one" (seed: Int) {
+  compare(Shape { origins: [0, 1 << 32, endless / 2, endless - 12, endless - 4] }, seed, calls: 120)
+}
+
+fn compare(shape: Shape, seed: Int, calls: Int) {
   var rng = random.new(seed)
-  var pair = random_pair(edit rng)
-  for _ in 0..120 { pair.act(edit rng) }
+  var pair = random_pair(edit rng, shape)
+  for _ in 0..calls { pair.act(edit rng) }
 
   // Once every stage has ended, nothing is left.
   for index in 0..pair.ids.size {
@@ -24,7 +58,7 @@ test "a collector agrees with the model" (seed: Int) {
 // This doesn't rely on the model's idea of which frames are needed.
 test "no stage is ever allowed to ask for a frame that was freed earlier" (seed: Int) {
   var rng = random.new(seed)
-  var pair = random_pair(edit rng)
+  var pair = random_pair(edit rng, Shape {})
   for _ in 0..120 {
     pair.act(edit rng)
     for (source, number) in pair.freed {
@@ -35,15 +69,23 @@ test "no stage is ever allowed to ask for a frame that was freed earlier" (seed:
   }
 }
 
-fn random_pair(edit rng: Rng) -> Pair {
+fn pick(edit rng: Rng, choices: [Int]) -> Int { choices[rng.below(choices.size)] }
+
+fn random_pair(edit rng: Rng, shape: Shape) -> Pair {
   var graph = Graph.new(), ids = List<StageId>(), stages = List<ModelStage>()
-  count = 2 + rng.below(4)
-  for index in 0..count {
-    input_count = if index == 0 { 0 } else { [0, 1, 1, 1, 2, 2, 3][rng.below(7)] }
-    inputs = List.filled_by(input_count, _ => random_input(edit rng, index))
+  count = pick(edit rng, shape.stage_counts)
+  origins = List.filled_by(count, _ => pick(edit rng, shape.origins))
+  for index, origin in origins {
+    input_count = if index == 0 { 0 } else { pick(edit rng, [0, 1, 1, 1, 2, 2, 3]) }
+    inputs = List.filled_by(input_count, _ => random_input(edit rng, shape, origins, index))
     is_on_demand = index < count - 1 and rng.below(4) > 0
-    first = rng.below(3)
-    end = if is_on_demand and rng.below(2) == 0 { endless } else { rng.below(16) }
+    first = origin + rng.below(3)
+    end = if is_on_demand and rng.below(2) == 0 {
+      if shape.has_endless_stages { endless } else { origin + 32 }
+    } else {
+      min(origin + rng.below(16), endless)
+    }
+
     stages.push(ModelStage { is_on_demand, inputs, next: first, end })
     ids.push(graph.add(Stage {
       name: "{index}",
@@ -54,16 +96,21 @@ fn random_pair(edit rng: Rng) -> Pair {
     }))
   }
 
-  Pair { real: Collector.new(graph), ids, model: Model { stages } }
+  Pair { real: Collector.new(graph), ids, origins, model: Model { stages } }
 }
 
-fn random_input(edit rng: Rng, reader: Size) -> ModelInput {
+fn random_input(edit rng: Rng, shape: Shape, origins: [Int], reader: Size) -> ModelInput {
+  source = if rng.below(2) == 0 { reader - 1 } else { rng.below(reader) }
+  stride = pick(edit rng, shape.strides)
+
+  // This lines the two origins up, unless no offset is large enough. Then the windows miss.
+  offset = origins[source] - origins[reader] * stride + rng.below(5) - 2
   ModelInput {
-    source: if rng.below(2) == 0 { reader - 1 } else { rng.below(reader) },
-    stride: [0, 1, 1, 1, 2, 3][rng.below(6)],
-    offset: rng.below(5) - 2,
-    before: [0, 0, 1, 2][rng.below(4)],
-    after: [0, 0, 1, 2][rng.below(4)],
+    source,
+    stride,
+    offset: offset.clamp(-endless, endless),
+    before: pick(edit rng, shape.margins),
+    after: pick(edit rng, shape.margins),
   }
 }
 
@@ -75,13 +122,14 @@ fn real_input(input: ModelInput, ids: [StageId]) -> Input {
 fn Pair.act(edit self, edit rng: Rng) {
   index = rng.below(@ids.size)
   stage = copy @model.stages[index]
-  step = rng.choice(stage.running.keys()) else rng.below(8)
+  origin = @origins[index]
+  step = rng.choice(stage.running.keys()) else min(origin + rng.below(8), endless)
   match rng.below(40) {
     0..=15 => @start(index)
     16..=26 => @finish(index, step, rng.below(4))
     27 => @finish(index, step, none)
-    28 | 29 => @advance(index, max(stage.next + rng.below(5) - 1, 0))
-    30 => @end_at(index, max(min(stage.end, 20) + 1 - rng.below(6), 0))
+    28 | 29 => @advance(index, (stage.next + rng.below(5) - 1).clamp(0, endless))
+    30 => @end_at(index, (min(stage.end, origin + 20) + 1 - rng.below(6)).clamp(0, endless))
     31 => @check_reads(index)
     32 => @check_holdings()
     else => @collect()
@@ -156,9 +204,11 @@ fn Pair.frame(self, stage: StageId, number: Int) -> Frame {
 fn Pair.check_reads(self, index: Size) {
   asked = @model.requests().by_stage[index]
   for source, stage in @model.stages {
-    for number in 0..20 {
+    for number in @origins[source] - 2..@origins[source] + 20 {
       frame = (source, number)
-      if not asked.has(frame) {
+      if not 0 <= number < endless {
+        expect @real.get(@ids[index], @ids[source], number) is none
+      } else if not asked.has(frame) {
         expect @real.get(@ids[index], @ids[source], number) fails :outside_pattern
       } else if @model.is_coming(frame) {
         expect @real.get(@ids[index], @ids[source], number) fails :not_ready
