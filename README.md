@@ -74,6 +74,13 @@ window or a stride. It does grow with the graph: 3 µs with 1,000 readers of one
 with 1,000 on-demand stages in a row. (100,000 in a row work, and a million overflow the stack.)
 `holdings` and `top_holder` look at every frame in memory. test/overnight.stet prints these times.
 
+At worst, one search doubles in time and memory with each on-demand stage. That takes a row of them
+which each read the one before at offsets that are far apart, such as 0 and 2^k for stage k. With 20
+of those, a `next_step` took up to 0.8 s and 100 MB, and with 22 it took up to 3.3 s and 330 MB. Any
+call may search. No exact answer is known to avoid this in general, since whether such a row needs a
+frame is the subset-sum problem. A plain window, or paths that split and join at the same frames,
+don't have this cost.
+
 ## What's proved
 - A collection never frees a frame that a stage could still ask for, and never cancels a step whose
   frame one could. That takes in every declared input, and needs that pass through on-demand stages.

@@ -3,7 +3,8 @@
 // No set of frames is ever stored. Every question has the form "what's the first one at or after
 // this number?". Since a later step never has an earlier window, a stage can answer that by putting
 // one such question to each of its readers. So the answer is exact, and its cost doesn't depend on
-// the length of the film, the width of a window or the size of a stride.
+// the length of the film, the width of a window or the size of a stride. It does double with each
+// on-demand stage whose inputs lead to questions that no other path asks (README.md, Speed).
 import ./graph { Graph, Input, Work }
 import ./pattern { Number, Pattern, endless }
 import ./progress { Progress }

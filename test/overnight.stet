@@ -6,6 +6,7 @@ const night = 12 * 60 * 60 * 24  // Twelve hours of film, at 24 frames a second.
 
 data Outcome { steps: Int = 0, peak_frames: Int = 0 }
 data WrongOutcome { name: Text, found: Outcome, left: Int }
+data WrongStep { step: Int? }
 
 type Pipeline { graph: Graph = Graph.new(), stages: List<StageId> = [] }
 
@@ -110,6 +111,25 @@ fn splits_and_joins() {
   check("30 splits and joins", lab, Outcome { steps: 92 * 500, peak_frames: 2 })
 }
 
+// The worst case. Each stage doubles the number of frames that a search has to ask about.
+fn doubling_offsets(count: Int) {
+  var lab = Pipeline {}
+  scan = lab.on_demand([])
+  var source = scan
+  for k in 0..count {
+    distant = Input { source, pattern: Pattern { offset: 2.pow(k) } }
+    source = lab.on_demand([Input { source }, distant])
+  }
+
+  _ = lab.sink(source, Pattern { stride: 1 << 40 }, 2)
+  var frames = Collector<Int>.new(lab.graph)
+  frames.advance(scan, 1 << 30)
+  start = Clock.monotonic()
+  step = frames.next_step(scan)
+  Console.print("{count} doubling offsets: one search of {(Clock.monotonic() - start).ms()} ms")
+  if step != 1 << 40 { fail WrongStep { step } }
+}
+
 fn main() {
   film_lab()
   wide_window()
@@ -117,4 +137,5 @@ fn main() {
   long_chain()
   many_readers()
   splits_and_joins()
+  for count in [16, 18, 20] { doubling_offsets(count) }
 }
