@@ -59,6 +59,9 @@ pub type Collector<T: Owned> {
   suspects: Suspects,
   pub readonly held_bytes: Int,
 }
+  // No call changes a stage's inputs, their patterns or its `work`.
+  claim every pub method { @needs.has_graph_of(old @needs) }
+
   // No call takes back any stage's progress.
   claim every pub method {
     @needs.nodes.size == (old @needs).nodes.size and every stage, node in @needs.nodes {
@@ -83,6 +86,10 @@ spec fn Collector.keeps_needed(self, before: Collector<T>) -> Bool {
 }
 
 pub fn Collector.new(graph: Graph) -> Collector<T> {
+  // It begins with just the stages that were declared.
+  claim result.needs.nodes.size == graph.stages.size
+  claim every index, stage in graph.stages { result.needs.nodes[index].is_fresh(stage) }
+
   streams = graph.stages.map(stage => {
     Stream<T> { name: stage.name, frames: SortedMap.new(), canceled: Set() }
   })
@@ -110,7 +117,7 @@ pub fn Collector.start(edit self, stage: StageId) -> Start {
     if number < window.end { return :waiting(FrameId { stage: input.source, number }) }
   }
 
-  passed_over = @needs.nodes[stage.index].progress.start(step)
+  passed_over = @needs.start(stage.index, step)
   @suspects.add_input(@needs, stage.index, passed_over)
   :started(step)
 }
@@ -142,7 +149,7 @@ pub fn Collector.deliver(edit self, stage: StageId, step: Number, take frame: T,
 pub fn Collector.finish(edit self, stage: StageId, step: Number) fails Refusal {
   claim if fails { identical(self, old self) }
 
-  if not @needs.nodes[stage.index].progress.finish(step) { fail :not_running }
+  if not @needs.finish(stage.index, step) { fail :not_running }
   @streams[stage.index].canceled.swap_remove(step)
   @suspects.add_input(@needs, stage.index, Span { start: step, end: step + 1 })
 }
@@ -152,7 +159,7 @@ pub fn Collector.advance(edit self, stage: StageId, step: Number) fails Refusal 
   claim fails == (step < (old @needs).nodes[stage.index].progress.next)
   claim if fails { identical(self, old self) }
 
-  given_up = @needs.nodes[stage.index].progress.advance(step) else fail :takes_back_progress
+  given_up = @needs.advance(stage.index, step) else fail :takes_back_progress
   @suspects.add_input(@needs, stage.index, given_up)
 }
 
@@ -161,7 +168,7 @@ pub fn Collector.end_at(edit self, stage: StageId, end: Number) fails Refusal {
   claim fails == (end > (old @needs).nodes[stage.index].progress.end)
   claim if fails { identical(self, old self) }
 
-  given_up = @needs.nodes[stage.index].progress.end_at(end) else fail :takes_back_progress
+  given_up = @needs.end_at(stage.index, end) else fail :takes_back_progress
   @suspects.add_input(@needs, stage.index, given_up)
 }
 

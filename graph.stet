@@ -24,12 +24,21 @@ pub data Stage {
   end: Number = endless,
 }
 
-pub type Graph { internal stages: List<Stage> }
+pub type Graph { internal readonly stages: List<Stage> }
+  claim every index, stage in @stages {
+    every input in stage.inputs { input.source.index < index }
+  }
 
-pub fn Graph.new() -> Graph { Graph { stages: [] } }
+pub fn Graph.new() -> Graph {
+  claim result.stages.is_empty()
+
+  Graph { stages: [] }
+}
 
 // Adds a stage. It can only read from stages that were added before it, so a graph has no loops.
 pub fn Graph.add(edit self, take stage: Stage) -> StageId {
+  claim @stages == old @stages + [old stage] and result.index == old @stages.size
+
   if stage.inputs.any(input => input.source.index >= @stages.size) {
     panic("a stage's input comes from another graph")
   }

@@ -5,8 +5,8 @@
 // one such question to each of its readers. So the answer is exact, and its cost doesn't depend on
 // the length of the film, the width of a window or the size of a stride. It does double with each
 // on-demand stage whose inputs lead to questions that no other path asks (README.md, Speed).
-import ./graph { Graph, Input, Work }
-import ./pattern { Number, Pattern, endless }
+import ./graph { Graph, Input, Stage, Work }
+import ./pattern { Number, Pattern, Span, endless }
 import ./progress { Progress }
 
 // An input, as its source sees it.
@@ -14,8 +14,10 @@ pub data Reader { stage: Size, pattern: Pattern }
 
 pub data Node { work: Work, inputs: List<Input>, readers: List<Reader>, progress: Progress }
 
-// A stage's readers all come after it in the list.
-pub data Needs { nodes: List<Node> }
+pub type Needs { pub readonly nodes: List<Node> }
+  // The readers are the inputs turned around, with none overlooked and none made up.
+  claim lists_every_input(@nodes) and lists_only_inputs(@nodes)
+  claim every method { @has_graph_of(old self) }
 
 // The answers that one search has found so far, by stage and starting frame.
 type Answers = Map<(Size, Number), Number>
@@ -70,29 +72,86 @@ spec fn lists_reader(nodes: [Node], stage: Int, input: Input) -> Bool {
   }
 }
 
-spec fn lists_readers(nodes: [Node], graph: Graph) -> Bool {
-  every index, stage in graph.stages {
-    index >= nodes.size or every input in stage.inputs { lists_reader(nodes, index, input) }
+spec fn lists_every_input(nodes: [Node]) -> Bool {
+  every stage, node in nodes {
+    every input in node.inputs { lists_reader(nodes, stage, input) }
+  }
+}
+
+spec fn has_input(inputs: [Input], source: Int, pattern: Pattern) -> Bool {
+  any input in inputs { input.source.index == source and input.pattern == pattern }
+}
+
+spec fn lists_only_inputs(nodes: [Node]) -> Bool {
+  every source, node in nodes {
+    every reader in node.readers {
+      source < reader.stage < nodes.size
+        and has_input(nodes[reader.stage].inputs, source, reader.pattern)
+    }
+  }
+}
+
+// Whether a stage is just as it was declared, and hasn't started anything.
+pub spec fn Node.is_fresh(self, declared: Stage) -> Bool {
+  @work == declared.work
+    and @inputs == declared.inputs
+    and @progress.next == declared.first
+    and @progress.end == declared.end
+    and @progress.running.size == 0
+}
+
+// Whether the two have the same stages, and differ only in their progress.
+pub spec fn Needs.has_graph_of(self, other: Needs) -> Bool {
+  @nodes.size == other.nodes.size and every stage, node in @nodes {
+    node.work == other.nodes[stage].work
+      and node.inputs == other.nodes[stage].inputs
+      and node.readers == other.nodes[stage].readers
   }
 }
 
 pub fn Needs.new(graph: Graph) -> Needs {
-  // No declared input is overlooked.
-  claim result.nodes.size == graph.stages.size and lists_readers(result.nodes, graph)
+  claim result.nodes.size == graph.stages.size
+  claim every index, stage in graph.stages { result.nodes[index].is_fresh(stage) }
 
   var nodes = List<Node>()
   for index, stage in graph.stages {
+    invariant nodes.size == index and lists_every_input(nodes) and lists_only_inputs(nodes)
+    invariant every i in 0..index { nodes[i].is_fresh(graph.stages[i]) }
+
+    progress = Progress.new(stage.first, stage.end)
+    nodes.push(Node { work: stage.work, inputs: stage.inputs, readers: [], progress })
     for at, input in stage.inputs {
+      invariant nodes.size == index + 1 and lists_only_inputs(nodes)
+      invariant every i in 0..=index { nodes[i].is_fresh(graph.stages[i]) }
+      invariant every i in 0..index {
+        every each in nodes[i].inputs { lists_reader(nodes, i, each) }
+      }
+
       invariant every i in 0..at { lists_reader(nodes, index, stage.inputs[i]) }
 
       nodes[input.source.index].readers.push(Reader { stage: index, pattern: input.pattern })
     }
-
-    progress = Progress.new(stage.first, stage.end)
-    nodes.push(Node { work: stage.work, inputs: stage.inputs, readers: [], progress })
   }
 
   Needs { nodes }
+}
+
+// These four make Progress's calls for one stage, and are the only ways to change a Needs.
+
+pub fn Needs.start(edit self, stage: Size, step: Number) -> Span {
+  @nodes[stage].progress.start(step)
+}
+
+pub fn Needs.finish(edit self, stage: Size, step: Number) -> Bool {
+  @nodes[stage].progress.finish(step)
+}
+
+pub fn Needs.advance(edit self, stage: Size, step: Number) -> Span? {
+  @nodes[stage].progress.advance(step)
+}
+
+pub fn Needs.end_at(edit self, stage: Size, end: Number) -> Span? {
+  @nodes[stage].progress.end_at(end)
 }
 
 // Each `next_` method returns the first such number at or after `from`, or `endless` if there's

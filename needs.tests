@@ -27,14 +27,14 @@ test "a stride and a window combine on the way upstream" {
 
 test "progress at the end of a pipeline reaches its source" {
   var needs = chain()
-  _ = needs.nodes[thumbnails].progress.advance(2)
+  _ = needs.advance(thumbnails, 2)
   expect needed_frames(needs, scan) == [19, 20, 21]
 }
 
 test "a running step needs its input even when nobody wants its result" {
   var needs = chain()
-  _ = needs.nodes[denoise].progress.start(10)
-  _ = needs.nodes[thumbnails].progress.end_at(0)
+  _ = needs.start(denoise, 10)
+  _ = needs.end_at(thumbnails, 0)
   expect needed_frames(needs, denoise) == [] and needed_frames(needs, scan) == [9, 10, 11]
   expect needs.next_live_step(denoise, 0) == 10 and needs.next_wanted_step(denoise, 0) == endless
 }
