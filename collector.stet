@@ -62,6 +62,9 @@ pub type Collector<T: Owned> {
   // No call changes a stage's inputs, their patterns or its `work`.
   claim every pub method { @needs.has_graph_of(old @needs) }
 
+  // A frame that no stage could ask for stays that way.
+  claim every pub method { @needs.needs_no_more_than(old @needs) }
+
   // No call takes back any stage's progress.
   claim every pub method {
     @needs.nodes.size == (old @needs).nodes.size and every stage, node in @needs.nodes {

@@ -5,6 +5,8 @@
 // one such question to each of its readers. So the answer is exact, and its cost doesn't depend on
 // the length of the film, the width of a window or the size of a stride. It does double with each
 // on-demand stage whose inputs lead to questions that no other path asks (README.md, Speed).
+part proofs/needs
+
 import ./graph { Graph, Input, Stage, Work }
 import ./pattern { Number, Pattern, Span, endless }
 import ./progress { Progress }
@@ -17,7 +19,7 @@ pub data Node { work: Work, inputs: List<Input>, readers: List<Reader>, progress
 pub type Needs { pub readonly nodes: List<Node> }
   // The readers are the inputs turned around, with none overlooked and none made up.
   claim lists_every_input(@nodes) and lists_only_inputs(@nodes)
-  claim every method { @has_graph_of(old self) }
+  claim every method { @has_graph_of(old self) and @needs_no_more_than(old self) }
 
 // The answers that one search has found so far, by stage and starting frame.
 type Answers = Map<(Size, Number), Number>
@@ -53,6 +55,27 @@ pub spec fn Needs.is_needed(self, source: Int, frame: Int) -> Bool {
 
   0 <= source < @nodes.size and any reader in @nodes[source].readers {
     source < reader.stage < @nodes.size and @could_ask(reader, frame)
+  }
+}
+
+// Whether one stage could still ask for a frame, through any of the inputs that it declared.
+pub spec fn Needs.may_ask(self, stage: Size, source: Int, frame: Int) -> Bool {
+  stage < @nodes.size and any input in @nodes[stage].inputs {
+    input.source.index == source and @could_ask(Reader { stage, pattern: input.pattern }, frame)
+  }
+}
+
+// A frame is needed exactly when some stage may ask for it under its declared inputs.
+pub proof fn needed_is_as_declared(needs: Needs, source: Int, frame: Int) {
+  claim needs.is_needed(source, frame)
+    == any stage in 0..needs.nodes.size { needs.may_ask(stage, source, frame) }
+}
+
+pub spec fn Needs.needs_no_more_than(self, before: Needs) -> Bool {
+  every source: Size {
+    every frame: Number {
+      if @is_needed(source, frame) { before.is_needed(source, frame) }
+    }
   }
 }
 
@@ -139,19 +162,29 @@ pub fn Needs.new(graph: Graph) -> Needs {
 // These four make Progress's calls for one stage, and are the only ways to change a Needs.
 
 pub fn Needs.start(edit self, stage: Size, step: Number) -> Span {
-  @nodes[stage].progress.start(step)
+  proved require @is_wanted(stage, step)
+
+  passed_over = @nodes[stage].progress.start(step)
+  proof needs_shrink(old self, self)
+  passed_over
 }
 
 pub fn Needs.finish(edit self, stage: Size, step: Number) -> Bool {
-  @nodes[stage].progress.finish(step)
+  was_running = @nodes[stage].progress.finish(step)
+  proof needs_shrink(old self, self)
+  was_running
 }
 
 pub fn Needs.advance(edit self, stage: Size, step: Number) -> Span? {
-  @nodes[stage].progress.advance(step)
+  given_up = @nodes[stage].progress.advance(step)
+  proof needs_shrink(old self, self)
+  given_up
 }
 
 pub fn Needs.end_at(edit self, stage: Size, end: Number) -> Span? {
-  @nodes[stage].progress.end_at(end)
+  given_up = @nodes[stage].progress.end_at(end)
+  proof needs_shrink(old self, self)
+  given_up
 }
 
 // Each `next_` method returns the first such number at or after `from`, or `endless` if there's

@@ -53,7 +53,10 @@ pub fn Progress.end_at(edit self, end: Number) -> Span? {
 // Starts a step, and returns the steps that were passed over to reach it.
 pub fn Progress.start(edit self, step: Number) -> Span {
   require @next <= step < @end
-  claim @next == step + 1 and @is_running(step)
+  claim @next == step + 1 and @end == old @end
+  claim every other: Int {
+    @is_running(other) == (other == step or (old self).is_running(other))
+  }
 
   @running.push_back(step)
   Span { start: replace(edit @next, step + 1), end: step }
