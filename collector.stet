@@ -59,6 +59,21 @@ pub type Collector<T: Owned> {
   suspects: Suspects,
   pub readonly held_bytes: Int,
 }
+  claim @streams.size == @needs.nodes.size
+
+  // The step that made a frame has ended for good, so nothing can be delivered in its place.
+  claim every stage, stream in @streams {
+    every number: Number {
+      if stream.frames.has(number) { not @needs.nodes[stage].progress.is_open(number) }
+    }
+  }
+
+  // A frame that some stage could ask for stays in memory, just as it was delivered.
+  claim every pub method { @keeps_needed(old self) }
+  claim every pub method except [deliver, collect] {
+    every stage, stream in @streams { identical(stream.frames, (old @streams)[stage].frames) }
+  }
+
   // No call changes a stage's inputs, their patterns or its `work`.
   claim every pub method { @needs.has_graph_of(old @needs) }
 
@@ -77,12 +92,19 @@ spec fn Collector.holds(self, stage: Int, number: Number) -> Bool {
   0 <= stage < @streams.size and @streams[stage].frames.has(number)
 }
 
-// Whether each frame that was in memory is still there, if any stage could ask for it.
+spec fn Collector.holds_frame(self, stage: Int, number: Number, frame: T) -> Bool {
+  0 <= stage < @streams.size
+    and @streams[stage].frames.get(number) is some(held)
+    and identical(held.frame, frame)
+}
+
+// Whether each frame that was in memory is still there and unchanged, if any stage could ask for
+// it.
 spec fn Collector.keeps_needed(self, before: Collector<T>) -> Bool {
-  every stage: Int {
+  @streams.size == before.streams.size and every stage, stream in before.streams {
     every number: Number {
-      if before.holds(stage, number) and before.needs.is_needed(stage, number) {
-        @holds(stage, number)
+      if stream.frames.has(number) and before.needs.is_needed(stage, number) {
+        identical(@streams[stage].frames.get(number), stream.frames.get(number))
       }
     }
   }
@@ -92,6 +114,7 @@ pub fn Collector.new(graph: Graph) -> Collector<T> {
   // It begins with just the stages that were declared.
   claim result.needs.nodes.size == graph.stages.size
   claim every index, stage in graph.stages { result.needs.nodes[index].is_fresh(stage) }
+  claim every stream in result.streams { stream.frames.is_empty() and stream.canceled.is_empty() }
 
   streams = graph.stages.map(stage => {
     Stream<T> { name: stage.name, frames: SortedMap.new(), canceled: Set() }
@@ -128,6 +151,18 @@ pub fn Collector.start(edit self, stage: StageId) -> Start {
 // Lends `stage` a frame that `source` made. It returns none if there will never be such a frame,
 // because it's past either end of the film or the source skipped it.
 pub fn Collector.get(self, stage: StageId, source: StageId, number: Int) -> read T? fails Refusal {
+  claim if not 0 <= number < endless {
+    succeeds and result is none
+  } else if not @needs.may_ask(stage.index, source.index, number) {
+    fails :outside_pattern
+  } else if @holds(source.index, number) {
+    succeeds and result is some(frame) and @holds_frame(source.index, number, frame)
+  } else if @needs.nodes[source.index].progress.is_open(number) {
+    fails :not_ready
+  } else {
+    succeeds and result is none
+  }
+
   if not 0 <= number < endless { return none }
   if not @may_ask(stage, source, number) { fail :outside_pattern }
   if @streams[source.index].frames.get(number) is some(held) { return held.frame }
@@ -140,6 +175,13 @@ pub fn Collector.get(self, stage: StageId, source: StageId, number: Int) -> read
 pub fn Collector.deliver(edit self, stage: StageId, step: Number, take frame: T, bytes: Size)
     fails Refusal {
   claim if fails { identical(self, old self) }
+  claim if succeeds { @holds_frame(stage.index, step, old frame) }
+  claim every source, stream in @streams {
+    every number: Number {
+      (source == stage.index and number == step)
+        or identical(stream.frames.get(number), (old @streams)[source].frames.get(number))
+    }
+  }
 
   total = @held_bytes.checked_add(bytes) else fail :too_many_bytes
   @finish(stage, step)
@@ -179,7 +221,6 @@ pub fn Collector.end_at(edit self, stage: StageId, end: Number) fails Refusal {
 // that have become needless. It takes time for what has changed since the last collection, so it's
 // cheap enough to call after every step.
 pub fn Collector.collect(edit self) -> Collection<T> {
-  claim @keeps_needed(old self)
   claim identical(@needs, old @needs)
   claim every each in result.freed { not @needs.is_needed(each.stage.index, each.number) }
   claim every job in result.canceled { not @needs.is_needed(job.stage.index, job.number) }
@@ -234,6 +275,8 @@ fn Collector.cancel_unneeded(edit self, stage: Size, span: Span, edit canceled: 
 fn Stream.next_held(self, from: Number) -> Number? { @frames.iter().at_least(from).next()?.key }
 
 fn Collector.may_ask(self, stage: StageId, source: StageId, number: Number) -> Bool {
+  claim if number < endless { result == @needs.may_ask(stage.index, source.index, number) }
+
   @needs.nodes[stage.index].inputs.any(input => {
     reader = Reader { stage: stage.index, pattern: input.pattern }
     input.source == source and @needs.next_frame_for(reader, number) == number
