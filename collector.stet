@@ -6,6 +6,7 @@ import sorted { SortedMap }
 import ./graph { Graph, StageId }
 import ./needs { Needs, Reader }
 import ./pattern { Number, Span, endless }
+import ./progress { Progress }
 import ./suspects { Suspects }
 
 // Names a frame by the stage that makes it, and so also names the step that makes it.
@@ -88,11 +89,21 @@ pub type Collector<T: Owned> {
     }
   }
 
+spec fn Collector.progress(self, stage: StageId) -> Progress {
+  require stage.index < @needs.nodes.size
+
+  @needs.nodes[stage.index].progress
+}
+
 spec fn Collector.holds(self, stage: Int, number: Number) -> Bool {
   0 <= stage < @streams.size and @streams[stage].frames.has(number)
 }
 
-spec fn Collector.holds_frame(self, stage: Int, number: Number, frame: T) -> Bool {
+internal spec fn Collector.is_needed(self, source: StageId, number: Number) -> Bool {
+  @needs.is_needed(source.index, number)
+}
+
+internal spec fn Collector.holds_frame(self, stage: Int, number: Number, frame: T) -> Bool {
   0 <= stage < @streams.size
     and @streams[stage].frames.get(number) is some(held)
     and identical(held.frame, frame)
@@ -136,6 +147,22 @@ pub fn Collector.next_step(self, stage: StageId) -> Number? {
 // Starts the stage's next wanted step, if all of its input that will ever exist is here. The step
 // keeps that input until `deliver` or `finish` ends it, and other steps may start in the meantime.
 pub fn Collector.start(edit self, stage: StageId) -> Start {
+  spec before = old @needs
+
+  claim match result {
+    :started(step) => before.wants_first(stage.index, step)
+      and before.has_input_for(stage.index, step)
+      and @progress(stage).has_started((old self).progress(stage), step)
+    :waiting(frame) => any step in 0..endless {
+      before.wants_first(stage.index, step)
+        and before.waits_for(stage.index, step, frame.stage.index, frame.number)
+    }
+    :done => every step in 0..endless { not before.is_wanted(stage.index, step) }
+  }
+
+  claim @needs.changes_only(before, stage.index)
+  claim result is :started(_) or identical(self, old self)
+
   step = @next_step(stage) else return :done
   for input in @needs.nodes[stage.index].inputs {
     window = input.pattern.window(step)
@@ -174,7 +201,12 @@ pub fn Collector.get(self, stage: StageId, source: StageId, number: Int) -> read
 // takes.
 pub fn Collector.deliver(edit self, stage: StageId, step: Number, take frame: T, bytes: Size)
     fails Refusal {
+  spec before = (old self).progress(stage)
+
+  claim succeeds == (before.is_running(step) and old @held_bytes + bytes <= Int.max_value())
   claim if fails { identical(self, old self) }
+  claim if succeeds { @progress(stage).has_finished(before, step) }
+  claim @needs.changes_only(old @needs, stage.index)
   claim if succeeds { @holds_frame(stage.index, step, old frame) }
   claim every source, stream in @streams {
     every number: Number {
@@ -183,6 +215,7 @@ pub fn Collector.deliver(edit self, stage: StageId, step: Number, take frame: T,
     }
   }
 
+  @check_id(stage)
   total = @held_bytes.checked_add(bytes) else fail :too_many_bytes
   @finish(stage, step)
   _ = @streams[stage.index].frames.put(step, Held { frame, bytes })
@@ -192,7 +225,12 @@ pub fn Collector.deliver(edit self, stage: StageId, step: Number, take frame: T,
 
 // Ends a running step that makes no frame, or that was abandoned.
 pub fn Collector.finish(edit self, stage: StageId, step: Number) fails Refusal {
+  spec before = (old self).progress(stage)
+
+  claim succeeds == before.is_running(step)
   claim if fails { identical(self, old self) }
+  claim if succeeds { @progress(stage).has_finished(before, step) }
+  claim @needs.changes_only(old @needs, stage.index)
 
   if not @needs.finish(stage.index, step) { fail :not_running }
   @streams[stage.index].canceled.swap_remove(step)
@@ -201,8 +239,12 @@ pub fn Collector.finish(edit self, stage: StageId, step: Number) fails Refusal {
 
 // Declares that the stage will start no step before this one. Steps that are running carry on.
 pub fn Collector.advance(edit self, stage: StageId, step: Number) fails Refusal {
-  claim fails == (step < (old @needs).nodes[stage.index].progress.next)
+  spec before = (old self).progress(stage)
+
+  claim fails == (step < before.next)
   claim if fails { identical(self, old self) }
+  claim if succeeds { @progress(stage).has_range(before, step, before.end) }
+  claim @needs.changes_only(old @needs, stage.index)
 
   given_up = @needs.advance(stage.index, step) else fail :takes_back_progress
   @suspects.add_input(@needs, stage.index, given_up)
@@ -210,8 +252,12 @@ pub fn Collector.advance(edit self, stage: StageId, step: Number) fails Refusal 
 
 // Declares that the stage will start no step from `end` on. Steps that are running carry on.
 pub fn Collector.end_at(edit self, stage: StageId, end: Number) fails Refusal {
-  claim fails == (end > (old @needs).nodes[stage.index].progress.end)
+  spec before = (old self).progress(stage)
+
+  claim fails == (end > before.end)
   claim if fails { identical(self, old self) }
+  claim if succeeds { @progress(stage).has_range(before, before.next, end) }
+  claim @needs.changes_only(old @needs, stage.index)
 
   given_up = @needs.end_at(stage.index, end) else fail :takes_back_progress
   @suspects.add_input(@needs, stage.index, given_up)
@@ -222,7 +268,10 @@ pub fn Collector.end_at(edit self, stage: StageId, end: Number) fails Refusal {
 // cheap enough to call after every step.
 pub fn Collector.collect(edit self) -> Collection<T> {
   claim identical(@needs, old @needs)
-  claim every each in result.freed { not @needs.is_needed(each.stage.index, each.number) }
+  claim every each in result.freed {
+    each.number < endless and not @is_needed(each.stage, each.number)
+  }
+
   claim every job in result.canceled { not @needs.is_needed(job.stage.index, job.number) }
 
   var collection = Collection<T> { freed: [], canceled: [] }, spans = List<Span>()
@@ -240,9 +289,15 @@ pub fn Collector.collect(edit self) -> Collection<T> {
 }
 
 fn Collector.free_unneeded(edit self, stage: Size, span: Span, edit freed: List<Freed<T>>) {
-  proved require every each in freed { not @needs.is_needed(each.stage.index, each.number) }
+  proved require every each in freed {
+    each.number < endless and not @is_needed(each.stage, each.number)
+  }
+
   claim @keeps_needed(old self)
-  claim every each in freed { not @needs.is_needed(each.stage.index, each.number) }
+  claim every each in freed {
+    each.number < endless and not @is_needed(each.stage, each.number)
+  }
+
   claim identical(@needs, old @needs)
 
   edit stream = @streams[stage]
@@ -270,6 +325,12 @@ fn Collector.cancel_unneeded(edit self, stage: Size, span: Span, edit canceled: 
 
     step = progress.next_running(step + 1)
   }
+}
+
+fn Collector.check_id(self, stage: StageId) {
+  claim stage.index < @needs.nodes.size
+
+  if stage.index >= @needs.nodes.size { panic("that stage comes from another graph") }
 }
 
 fn Stream.next_held(self, from: Number) -> Number? { @frames.iter().at_least(from).next()?.key }

@@ -71,6 +71,32 @@ pub proof fn needed_is_as_declared(needs: Needs, source: Int, frame: Int) {
     == any stage in 0..needs.nodes.size { needs.may_ask(stage, source, frame) }
 }
 
+pub spec fn Needs.wants_first(self, stage: Int, step: Int) -> Bool {
+  @is_wanted(stage, step) and every earlier in 0..step { not @is_wanted(stage, earlier) }
+}
+
+// Whether a step may ask for a frame that hasn't been delivered yet, and still could be.
+pub spec fn Needs.waits_for(self, stage: Size, step: Int, source: Size, frame: Int) -> Bool {
+  stage < @nodes.size
+    and source < @nodes.size
+    and @nodes[source].progress.is_open(frame)
+    and any input in @nodes[stage].inputs {
+      input.source.index == source and input.pattern.covers(step, frame)
+    }
+}
+
+pub spec fn Needs.has_input_for(self, stage: Size, step: Int) -> Bool {
+  every source: Size {
+    every frame in 0..endless { not @waits_for(stage, step, source, frame) }
+  }
+}
+
+// Whether every other stage is as it was.
+pub spec fn Needs.changes_only(self, before: Needs, stage: Int) -> Bool {
+  @nodes.size == before.nodes.size
+    and every other, node in @nodes { other == stage or identical(node, before.nodes[other]) }
+}
+
 pub spec fn Needs.needs_no_more_than(self, before: Needs) -> Bool {
   every source: Size {
     every frame: Number {

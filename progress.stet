@@ -27,6 +27,23 @@ pub spec fn Progress.is_running(self, step: Int) -> Bool {
   any each in @running { each == step }
 }
 
+pub spec fn Progress.has_started(self, before: Progress, step: Int) -> Bool {
+  @next == step + 1 and @end == before.end and every other: Int {
+    @is_running(other) == (other == step or before.is_running(other))
+  }
+}
+
+pub spec fn Progress.has_finished(self, before: Progress, step: Int) -> Bool {
+  @next == before.next and @end == before.end and every other: Int {
+    @is_running(other) == (other != step and before.is_running(other))
+  }
+}
+
+// Whether the unstarted steps are now these, and the running ones are as they were.
+pub spec fn Progress.has_range(self, before: Progress, next: Int, end: Int) -> Bool {
+  @next == next and @end == end and identical(@running, before.running)
+}
+
 pub fn Progress.new(first: Number, end: Number) -> Progress {
   Progress { next: first, end, running: Deque() }
 }
@@ -53,10 +70,7 @@ pub fn Progress.end_at(edit self, end: Number) -> Span? {
 // Starts a step, and returns the steps that were passed over to reach it.
 pub fn Progress.start(edit self, step: Number) -> Span {
   require @next <= step < @end
-  claim @next == step + 1 and @end == old @end
-  claim every other: Int {
-    @is_running(other) == (other == step or (old self).is_running(other))
-  }
+  claim @has_started(old self, step)
 
   @running.push_back(step)
   Span { start: replace(edit @next, step + 1), end: step }
@@ -66,9 +80,7 @@ pub fn Progress.start(edit self, step: Number) -> Span {
 pub fn Progress.finish(edit self, step: Number) -> Bool {
   claim result == (old self).is_running(step)
   claim result or identical(self, old self)
-  claim every other: Int {
-    @is_running(other) == (other != step and (old self).is_running(other))
-  }
+  claim @has_finished(old self, step)
 
   at = @count_running_before(step)
   if @running.get(at) != step { return false }

@@ -1,0 +1,76 @@
+// The harms that a pipeline must never meet, whatever calls it makes and however many.
+import ./collector { Collector }
+import ./graph { StageId }
+import ./pattern { Number, endless }
+
+pub type Call =
+  | start(StageId)
+  | deliver(StageId, Number, Int, Size)
+  | finish(StageId, Number)
+  | advance(StageId, Number)
+  | end_at(StageId, Number)
+  | collect
+
+fn make(edit frames: Collector<Int>, call: Call) {
+  match call {
+    :start(stage) => _ = frames.start(stage)
+    :deliver(stage, step, frame, bytes) => frames.deliver(stage, step, frame, bytes) catch _ {}
+    :finish(stage, step) => frames.finish(stage, step) catch _ {}
+    :advance(stage, step) => frames.advance(stage, step) catch _ {}
+    :end_at(stage, end) => frames.end_at(stage, end) catch _ {}
+    :collect => _ = frames.collect()
+  }
+}
+
+// Once a frame is delivered, a stage that's allowed to ask for it gets that very frame. It's never
+// told that the frame doesn't exist or isn't ready.
+pub fn no_frame_is_lost(
+  edit frames: Collector<Int>,
+  source: StageId,
+  number: Number,
+  frame: Int,
+  bytes: Size,
+  calls: [Call],
+  reader: StageId,
+) -> Bool {
+  claim result
+
+  frames.deliver(source, number, frame, bytes) catch _ { return true }
+  for call in calls {
+    invariant if frames.is_needed(source, number) {
+      frames.holds_frame(source.index, number, frame)
+    }
+
+    make(edit frames, call)
+  }
+
+  found = frames.get(reader, source, number) catch refusal { return refusal is :outside_pattern }
+  found == frame
+}
+
+// Once a frame is freed, no stage is ever allowed to ask for it.
+pub fn no_freed_frame_is_missed(
+  edit frames: Collector<Int>,
+  calls: [Call],
+  reader: StageId,
+) -> Bool {
+  claim result
+
+  freed = frames.collect().freed
+  for call in calls {
+    invariant every each in freed { not frames.is_needed(each.stage, each.number) }
+
+    make(edit frames, call)
+  }
+
+  for each in freed {
+    _ = frames.get(reader, each.stage, each.number) catch refusal {
+      if refusal is :outside_pattern { continue }
+      return false
+    }
+
+    return false
+  }
+
+  true
+}
