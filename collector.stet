@@ -1,16 +1,12 @@
 // Holds a pipeline's frames, and tells its stages which steps to do.
 part holdings
 
-import sorted { SortedMap }
-
 import ./graph { Graph, StageId }
 import ./needs { Needs, Reader }
 import ./pattern { Number, Span, endless }
 import ./progress { Progress }
+import ./stream { FrameId, Freed, Held, Stream, times_freed }
 import ./suspects { Suspects }
-
-// Names a frame by the stage that makes it, and so also names the step that makes it.
-pub data FrameId { stage: StageId, number: Number }
 
 pub type Start =
   | started(Number)
@@ -32,9 +28,6 @@ Refusal is Shown {
   }
 }
 
-// A frame that no stage can ask for again. Drop it, or use its memory for another.
-pub data Freed<T: Owned> { stage: StageId, number: Number, frame: T }
-
 pub data Collection<T: Owned> {
   freed: List<Freed<T>>,
 
@@ -42,16 +35,6 @@ pub data Collection<T: Owned> {
   // until it's ended, since it may be reading that input now.
   canceled: List<FrameId>,
 }
-
-type Held<T: Owned> { frame: T, bytes: Size }
-
-// What the collector keeps for one stage's output.
-type Stream<T: Owned> {
-  name: Text,
-  frames: SortedMap<Number, Held<T>>,
-  canceled: Set<Number>,  // The running steps that have been reported as canceled.
-}
-  claim @frames.is_valid()
 
 // T is whatever stands for a frame, such as its pixels or a handle to a buffer. It's never copied.
 pub type Collector<T: Owned> {
@@ -61,11 +44,14 @@ pub type Collector<T: Owned> {
   pub readonly held_bytes: Int,
 }
   claim @streams.size == @needs.nodes.size
+  claim @held_bytes == @streams.sum(stream => stream.bytes())
 
   // The step that made a frame has ended for good, so nothing can be delivered in its place.
   claim every stage, stream in @streams {
     every number: Number {
-      if stream.frames.has(number) { not @needs.nodes[stage].progress.is_open(number) }
+      if stream.frames.has(number) {
+        number < endless and not @needs.nodes[stage].progress.is_open(number)
+      }
     }
   }
 
@@ -104,9 +90,7 @@ internal spec fn Collector.is_needed(self, source: StageId, number: Number) -> B
 }
 
 internal spec fn Collector.holds_frame(self, stage: Int, number: Number, frame: T) -> Bool {
-  0 <= stage < @streams.size
-    and @streams[stage].frames.get(number) is some(held)
-    and identical(held.frame, frame)
+  0 <= stage < @streams.size and @streams[stage].holds_frame(number, frame)
 }
 
 // Whether each frame that was in memory is still there and unchanged, if any stage could ask for
@@ -127,10 +111,7 @@ pub fn Collector.new(graph: Graph) -> Collector<T> {
   claim every index, stage in graph.stages { result.needs.nodes[index].is_fresh(stage) }
   claim every stream in result.streams { stream.frames.is_empty() and stream.canceled.is_empty() }
 
-  streams = graph.stages.map(stage => {
-    Stream<T> { name: stage.name, frames: SortedMap.new(), canceled: Set() }
-  })
-
+  streams = graph.stages.map(stage => Stream<T>.new(stage.name))
   suspects = Suspects.new(graph.stages.size)
   Collector { needs: Needs.new(graph), streams, suspects, held_bytes: 0 }
 }
@@ -218,7 +199,7 @@ pub fn Collector.deliver(edit self, stage: StageId, step: Number, take frame: T,
   @check_id(stage)
   total = @held_bytes.checked_add(bytes) else fail :too_many_bytes
   @finish(stage, step)
-  _ = @streams[stage.index].frames.put(step, Held { frame, bytes })
+  @streams[stage.index].store(step, Held { frame, bytes })
   @held_bytes = total
   @suspects.add(stage.index, Span { start: step, end: step + 1 })
 }
@@ -233,7 +214,7 @@ pub fn Collector.finish(edit self, stage: StageId, step: Number) fails Refusal {
   claim @needs.changes_only(old @needs, stage.index)
 
   if not @needs.finish(stage.index, step) { fail :not_running }
-  @streams[stage.index].canceled.swap_remove(step)
+  @streams[stage.index].end_step(step)
   @suspects.add_input(@needs, stage.index, Span { start: step, end: step + 1 })
 }
 
@@ -268,6 +249,7 @@ pub fn Collector.end_at(edit self, stage: StageId, end: Number) fails Refusal {
 // cheap enough to call after every step.
 pub fn Collector.collect(edit self) -> Collection<T> {
   claim identical(@needs, old @needs)
+  claim @hands_back(old self, result.freed)
   claim every each in result.freed {
     each.number < endless and not @is_needed(each.stage, each.number)
   }
@@ -275,56 +257,62 @@ pub fn Collector.collect(edit self) -> Collection<T> {
   claim every job in result.canceled { not @needs.is_needed(job.stage.index, job.number) }
 
   var collection = Collection<T> { freed: [], canceled: [] }, spans = List<Span>()
-  while @suspects.pop(edit spans) is some(stage) {
-    for span in spans {
-      @free_unneeded(stage, span, edit collection.freed)
-      if @needs.nodes[stage].work is :on_demand {
-        @cancel_unneeded(stage, span, edit collection.canceled)
-        @suspects.add_input(@needs, stage, @needs.nodes[stage].progress.unstarted_in(span))
-      }
-    }
+  while @collect_stage(edit spans, edit collection, proof_only(old self)) {
+    invariant identical(@needs, old @needs)
+    invariant @keeps_needed(old self) and @hands_back(old self, collection.freed)
+    invariant every job in collection.canceled { not @needs.is_needed(job.stage.index, job.number) }
   }
 
   collection
 }
 
-fn Collector.free_unneeded(edit self, stage: Size, span: Span, edit freed: List<Freed<T>>) {
-  proved require every each in freed {
-    each.number < endless and not @is_needed(each.stage, each.number)
-  }
-
-  claim @keeps_needed(old self)
-  claim every each in freed {
-    each.number < endless and not @is_needed(each.stage, each.number)
-  }
-
-  claim identical(@needs, old @needs)
-
-  edit stream = @streams[stage]
-  var from = span.start
-  while from < span.end and stream.next_held(from) is some(number) and number < span.end {
-    from = number + 1
-    if @needs.next_needed_frame(stage, number) == number { continue }
-    Held { frame, bytes } = stream.frames.remove(number) else panic("the frame was just found")
-    @held_bytes -= bytes
-    freed.push(Freed { stage: StageId { index: stage }, number, frame })
-  }
+// Whether `freed` lists each frame that has gone, once and as it was delivered, and none was
+// needed.
+spec fn Collector.hands_back(self, before: Collector<T>, freed: [Freed<T>]) -> Bool {
+  @streams.size == before.streams.size
+    and (every each in freed {
+      before.holds_frame(each.stage.index, each.number, each.frame)
+        and not before.is_needed(each.stage, each.number)
+    })
+    and every stage, stream in @streams {
+      every number: Number {
+        was = before.streams[stage].frames
+        if stream.frames.has(number) {
+          identical(stream.frames.get(number), was.get(number))
+            and times_freed(freed, stage, number) == 0
+        } else {
+          times_freed(freed, stage, number) == Int(was.has(number))
+        }
+      }
+    }
 }
 
-fn Collector.cancel_unneeded(edit self, stage: Size, span: Span, edit canceled: List<FrameId>) {
-  proved require every job in canceled { not @needs.is_needed(job.stage.index, job.number) }
-  claim every job in canceled { not @needs.is_needed(job.stage.index, job.number) }
-  claim identical(@needs, old @needs)
-
-  progress = @needs.nodes[stage].progress
-  var step = progress.next_running(span.start)
-  while step < span.end {
-    if @needs.next_needed_frame(stage, step) != step and @streams[stage].canceled.add(step) {
-      canceled.push(FrameId { stage: StageId { index: stage }, number: step })
-    }
-
-    step = progress.next_running(step + 1)
+// Looks at one stage's suspects, or returns false if no stage has any. `spans` is scratch space.
+fn Collector.collect_stage(
+  edit self,
+  edit spans: List<Span>,
+  edit collection: Collection<T>,
+  first: ProofOnly<Collector<T>>,
+) -> Bool {
+  proved require identical(@needs, first.needs) and @hands_back(first, collection.freed)
+  proved require every job in collection.canceled {
+    not @needs.is_needed(job.stage.index, job.number)
   }
+
+  claim identical(@needs, old @needs)
+  claim @keeps_needed(old self) and @hands_back(first, collection.freed)
+  claim every job in collection.canceled { not @needs.is_needed(job.stage.index, job.number) }
+
+  stage = @suspects.pop(edit spans) else return false
+  @streams[stage].free_unneeded(@needs, stage, spans, edit collection.freed, edit @held_bytes)
+  if @needs.nodes[stage].work is :on_demand {
+    @streams[stage].cancel_unneeded(@needs, stage, spans, edit collection.canceled)
+    for span in spans {
+      @suspects.add_input(@needs, stage, @needs.nodes[stage].progress.unstarted_in(span))
+    }
+  }
+
+  true
 }
 
 fn Collector.check_id(self, stage: StageId) {
@@ -332,8 +320,6 @@ fn Collector.check_id(self, stage: StageId) {
 
   if stage.index >= @needs.nodes.size { panic("that stage comes from another graph") }
 }
-
-fn Stream.next_held(self, from: Number) -> Number? { @frames.iter().at_least(from).next()?.key }
 
 fn Collector.may_ask(self, stage: StageId, source: StageId, number: Number) -> Bool {
   claim if number < endless { result == @needs.may_ask(stage.index, source.index, number) }

@@ -5,6 +5,7 @@ pub module
 import ./collector
 import ./graph
 import ./pattern
+import ./stream
 
 pub const endless = pattern.endless
 
@@ -18,9 +19,9 @@ pub type Input = graph.Input
 pub type Stage = graph.Stage
 pub type Graph = graph.Graph
 pub type Collector<T: Owned> = collector.Collector<T>
-pub type FrameId = collector.FrameId
+pub type FrameId = stream.FrameId
 pub type Start = collector.Start
 pub type Refusal = collector.Refusal
-pub type Freed<T: Owned> = collector.Freed<T>
+pub type Freed<T: Owned> = stream.Freed<T>
 pub type Collection<T: Owned> = collector.Collection<T>
 pub type Holding = collector.Holding

@@ -12,6 +12,10 @@ pub data Span { start: Number, end: Number }
 
 pub fn Span.is_empty(self) -> Bool { @start >= @end }
 
+pub spec fn includes(spans: [Span], number: Int) -> Bool {
+  any span in spans { span.start <= number < span.end }
+}
+
 // Step n may ask for frame `n * stride + offset`, and for the `before` and `after` frames on each
 // side of it. With a stride of 0, every step asks for the same frames.
 pub data Pattern { stride: Number = 1, offset: Offset = 0, before: Number = 0, after: Number = 0 }

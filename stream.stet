@@ -1,0 +1,160 @@
+// What the collector keeps for one stage's output.
+import sorted { SortedMap }
+
+import ./graph { StageId }
+import ./needs { Needs }
+import ./pattern { Number, Span, includes }
+
+// Names a frame by the stage that makes it, and so also names the step that makes it.
+pub data FrameId { stage: StageId, number: Number }
+
+// A frame that no stage can ask for again. Drop it, or use its memory for another.
+pub data Freed<T: Owned> { stage: StageId, number: Number, frame: T }
+
+pub data Held<T: Owned> { frame: T, bytes: Size }
+
+pub type Stream<T: Owned> {
+  pub readonly name: Text,
+  pub readonly frames: SortedMap<Number, Held<T>>,
+  pub readonly canceled: Set<Number>,  // The running steps that have been reported as canceled.
+}
+  claim @frames.is_valid()
+
+pub spec fn Stream.bytes(self) -> Int {
+  claim result >= 0
+
+  @frames.entries().sum(entry => entry.value.bytes)
+}
+
+pub spec fn Stream.holds_frame(self, number: Number, frame: T) -> Bool {
+  @frames.get(number) is some(held) and identical(held.frame, frame)
+}
+
+pub spec fn times_freed<T: Owned>(freed: [Freed<T>], stage: Int, number: Int) -> Int {
+  freed.count(each => each.stage.index == stage and each.number == number)
+}
+
+pub fn Stream.new(take name: Text) -> Stream<T> {
+  Stream { name, frames: SortedMap.new(), canceled: Set() }
+}
+
+pub fn Stream.store(edit self, number: Number, take held: Held<T>) {
+  proved require not @frames.has(number)
+  claim @bytes() == (old self).bytes() + old held.bytes
+  claim every other: Number {
+    identical(@frames.get(other), if other == number { old held } else { (old @frames).get(other) })
+  }
+
+  claim identical(@canceled, old @canceled)
+
+  _ = @frames.put(number, held)
+}
+
+pub fn Stream.end_step(edit self, step: Number) { @canceled.swap_remove(step) }
+
+// Moves the frames in `spans` that nobody could ask for to `freed`, and takes their sizes off
+// `held_bytes`.
+pub fn Stream.free_unneeded(
+  edit self,
+  needs: Needs,
+  stage: Size,
+  spans: [Span],
+  edit freed: List<Freed<T>>,
+  edit held_bytes: Int,
+) {
+  spec before = old self
+
+  claim @has_freed(before, needs, stage, spans)
+  claim @accounts_for(before, stage, old freed, freed)
+  claim held_bytes - @bytes() == old held_bytes - before.bytes()
+  claim identical(@canceled, before.canceled)
+
+  for at, span in spans {
+    invariant @has_freed(before, needs, stage, spans[..at])
+    invariant @accounts_for(before, stage, old freed, freed)
+    invariant held_bytes - @bytes() == old held_bytes - before.bytes()
+
+    spec earlier = self
+    var from = span.start
+    while from < span.end and @next_held(from) is some(number) and number < span.end {
+      decreases span.end - from
+      invariant span.start <= from and (from == span.start or from <= span.end)
+      invariant @has_freed(earlier, needs, stage, [Span { start: span.start, end: from }])
+      invariant @accounts_for(before, stage, old freed, freed)
+      invariant held_bytes - @bytes() == old held_bytes - before.bytes()
+
+      from = number + 1
+      if needs.next_needed_frame(stage, number) == number { continue }
+      Held { frame, bytes } = @frames.remove(number) else panic("the frame was just found")
+      held_bytes -= bytes
+      freed.push(Freed { stage: StageId { index: stage }, number, frame })
+    }
+  }
+}
+
+// Whether just the unneeded frames in `spans` have gone.
+spec fn Stream.has_freed(self, before: Stream<T>, needs: Needs, stage: Int, spans: [Span]) -> Bool {
+  every number: Number {
+    if includes(spans, number) and not needs.is_needed(stage, number) {
+      not @frames.has(number)
+    } else {
+      identical(@frames.get(number), before.frames.get(number))
+    }
+  }
+}
+
+// Whether the list has gained each frame that has gone, once, and nothing else.
+spec fn Stream.accounts_for(
+  self,
+  before: Stream<T>,
+  stage: Int,
+  listed: [Freed<T>],
+  freed: [Freed<T>],
+) -> Bool {
+  listed.size <= freed.size
+    and (every i in 0..listed.size { identical(freed[i], listed[i]) })
+    and (every i in listed.size..freed.size {
+      freed[i].stage.index == stage and before.holds_frame(freed[i].number, freed[i].frame)
+    })
+    and every source: Size {
+      every number: Number {
+        has_gone = source == stage and before.frames.has(number) and not @frames.has(number)
+        times_freed(freed, source, number) == times_freed(listed, source, number) + Int(has_gone)
+      }
+    }
+}
+
+// Adds the running steps in `spans` whose frames nobody could ask for to `canceled`, unless they
+// were reported before.
+pub fn Stream.cancel_unneeded(
+  edit self,
+  needs: Needs,
+  stage: Size,
+  spans: [Span],
+  edit canceled: List<FrameId>,
+) {
+  proved require every job in canceled { not needs.is_needed(job.stage.index, job.number) }
+  claim every job in canceled { not needs.is_needed(job.stage.index, job.number) }
+  claim identical(@frames, old @frames)
+
+  progress = needs.nodes[stage].progress
+  for span in spans {
+    var step = progress.next_running(span.start)
+    while step < span.end {
+      if needs.next_needed_frame(stage, step) != step and @canceled.add(step) {
+        canceled.push(FrameId { stage: StageId { index: stage }, number: step })
+      }
+
+      step = progress.next_running(step + 1)
+    }
+  }
+}
+
+fn Stream.next_held(self, from: Number) -> Number? {
+  claim if result is some(found) { found >= from and @frames.has(found) }
+  claim every number: Number {
+    if number >= from and @frames.has(number) { result is some(found) and found <= number }
+  }
+
+  @frames.iter().at_least(from).next()?.key
+}
