@@ -5,7 +5,7 @@ import ./graph { Graph, StageId }
 import ./needs { Needs, Reader }
 import ./pattern { Number, Span, endless }
 import ./progress { Progress }
-import ./stream { FrameId, Freed, Held, Stream, times_freed }
+import ./stream { FrameId, Freed, Held, Stream, times_canceled, times_freed }
 import ./suspects { Suspects }
 
 pub type Start =
@@ -55,6 +55,22 @@ pub type Collector<T: Owned> {
     }
   }
 
+  // Only needless steps are marked as canceled. A collection marks them, and the mark stays until
+  // the step ends.
+  claim every stage, stream in @streams {
+    every step: Number {
+      if stream.canceled.has(step) { @needs.is_needless(stage, step) }
+    }
+  }
+  claim every pub method except [collect] {
+    every stage: Size {
+      every step: Number {
+        @is_canceled(stage, step)
+          == ((old self).is_canceled(stage, step) and @needs.nodes[stage].progress.is_running(step))
+      }
+    }
+  }
+
   // A frame that some stage could ask for stays in memory, just as it was delivered.
   claim every pub method { @keeps_needed(old self) }
   claim every pub method except [deliver, collect] {
@@ -79,6 +95,10 @@ spec fn Collector.progress(self, stage: StageId) -> Progress {
   require stage.index < @needs.nodes.size
 
   @needs.nodes[stage.index].progress
+}
+
+spec fn Collector.is_canceled(self, stage: Int, step: Number) -> Bool {
+  0 <= stage < @streams.size and @streams[stage].canceled.has(step)
 }
 
 spec fn Collector.holds(self, stage: Int, number: Number) -> Bool {
@@ -254,13 +274,14 @@ pub fn Collector.collect(edit self) -> Collection<T> {
     each.number < endless and not @is_needed(each.stage, each.number)
   }
 
-  claim every job in result.canceled { not @needs.is_needed(job.stage.index, job.number) }
+  claim @reports(old self, result.canceled)
+  claim every job in result.canceled { @needs.is_needless(job.stage.index, job.number) }
 
   var collection = Collection<T> { freed: [], canceled: [] }, spans = List<Span>()
   while @collect_stage(edit spans, edit collection, proof_only(old self)) {
     invariant identical(@needs, old @needs)
     invariant @keeps_needed(old self) and @hands_back(old self, collection.freed)
-    invariant every job in collection.canceled { not @needs.is_needed(job.stage.index, job.number) }
+    invariant @reports(old self, collection.canceled)
   }
 
   collection
@@ -287,6 +308,16 @@ spec fn Collector.hands_back(self, before: Collector<T>, freed: [Freed<T>]) -> B
     }
 }
 
+// Whether `canceled` lists each step that has been marked as canceled, once, and no mark is lost.
+spec fn Collector.reports(self, before: Collector<T>, canceled: [FrameId]) -> Bool {
+  every stage: Size {
+    every step: Number {
+      times_canceled(canceled, stage, step)
+        == Int(@is_canceled(stage, step)) - Int(before.is_canceled(stage, step))
+    }
+  }
+}
+
 // Looks at one stage's suspects, or returns false if no stage has any. `spans` is scratch space.
 fn Collector.collect_stage(
   edit self,
@@ -295,13 +326,10 @@ fn Collector.collect_stage(
   first: ProofOnly<Collector<T>>,
 ) -> Bool {
   proved require identical(@needs, first.needs) and @hands_back(first, collection.freed)
-  proved require every job in collection.canceled {
-    not @needs.is_needed(job.stage.index, job.number)
-  }
-
+  proved require @reports(first, collection.canceled)
   claim identical(@needs, old @needs)
   claim @keeps_needed(old self) and @hands_back(first, collection.freed)
-  claim every job in collection.canceled { not @needs.is_needed(job.stage.index, job.number) }
+  claim @reports(first, collection.canceled)
 
   stage = @suspects.pop(edit spans) else return false
   @streams[stage].free_unneeded(@needs, stage, spans, edit collection.freed, edit @held_bytes)

@@ -58,6 +58,14 @@ pub spec fn Needs.is_needed(self, source: Int, frame: Int) -> Bool {
   }
 }
 
+// Whether a step is running only to make a frame that no stage could ask for.
+pub spec fn Needs.is_needless(self, stage: Int, step: Int) -> Bool {
+  0 <= stage < @nodes.size
+    and @nodes[stage].work is :on_demand
+    and @nodes[stage].progress.is_running(step)
+    and not @is_needed(stage, step)
+}
+
 // Whether one stage could still ask for a frame, through any of the inputs that it declared.
 pub spec fn Needs.may_ask(self, stage: Size, source: Int, frame: Int) -> Bool {
   stage < @nodes.size and any input in @nodes[stage].inputs {

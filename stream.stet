@@ -3,7 +3,7 @@ import sorted { SortedMap }
 
 import ./graph { StageId }
 import ./needs { Needs }
-import ./pattern { Number, Span, includes }
+import ./pattern { Number, Span, endless, includes }
 
 // Names a frame by the stage that makes it, and so also names the step that makes it.
 pub data FrameId { stage: StageId, number: Number }
@@ -32,6 +32,10 @@ pub spec fn Stream.holds_frame(self, number: Number, frame: T) -> Bool {
 
 pub spec fn times_freed<T: Owned>(freed: [Freed<T>], stage: Int, number: Int) -> Int {
   freed.count(each => each.stage.index == stage and each.number == number)
+}
+
+pub spec fn times_canceled(canceled: [FrameId], stage: Int, step: Int) -> Int {
+  canceled.count(job => job.stage.index == stage and job.number == step)
 }
 
 pub fn Stream.new(take name: Text) -> Stream<T> {
@@ -133,19 +137,63 @@ pub fn Stream.cancel_unneeded(
   spans: [Span],
   edit canceled: List<FrameId>,
 ) {
-  proved require every job in canceled { not needs.is_needed(job.stage.index, job.number) }
-  claim every job in canceled { not needs.is_needed(job.stage.index, job.number) }
-  claim identical(@frames, old @frames)
+  spec before = old self
+
+  proved require stage < needs.nodes.size and needs.nodes[stage].work is :on_demand
+  claim @has_canceled(before, needs, stage, spans)
+  claim @reports(before, stage, old canceled, canceled)
+  claim identical(@frames, before.frames)
 
   progress = needs.nodes[stage].progress
-  for span in spans {
+  for at, span in spans {
+    invariant @has_canceled(before, needs, stage, spans[..at])
+    invariant @reports(before, stage, old canceled, canceled)
+
+    spec earlier = self
     var step = progress.next_running(span.start)
     while step < span.end {
+      decreases endless - step
+      invariant span.start <= step and (step == endless or progress.is_running(step))
+      invariant @has_canceled(earlier, needs, stage, [
+        Span { start: span.start, end: min(step, span.end) },
+      ])
+      invariant @reports(before, stage, old canceled, canceled)
+
       if needs.next_needed_frame(stage, step) != step and @canceled.add(step) {
         canceled.push(FrameId { stage: StageId { index: stage }, number: step })
       }
 
       step = progress.next_running(step + 1)
+    }
+  }
+}
+
+// Whether just the needless steps in `spans` have been marked.
+spec fn Stream.has_canceled(
+  self,
+  before: Stream<T>,
+  needs: Needs,
+  stage: Int,
+  spans: [Span],
+) -> Bool {
+  every step: Number {
+    @canceled.has(step)
+      == (before.canceled.has(step) or (includes(spans, step) and needs.is_needless(stage, step)))
+  }
+}
+
+// Whether the list has gained each step that has been marked, once, and nothing else.
+spec fn Stream.reports(
+  self,
+  before: Stream<T>,
+  stage: Int,
+  listed: [FrameId],
+  canceled: [FrameId],
+) -> Bool {
+  every source: Size {
+    every step: Number {
+      is_new = source == stage and @canceled.has(step) and not before.canceled.has(step)
+      times_canceled(canceled, source, step) == times_canceled(listed, source, step) + Int(is_new)
     }
   }
 }
