@@ -233,6 +233,9 @@ pub fn Needs.next_wanted_step(self, stage: Size, from: Number) -> Number {
 }
 
 pub fn Needs.next_live_step(self, stage: Size, from: Number) -> Number {
+  claim from <= result and (result == endless or @is_live(stage, result))
+  claim every step in from..result { not @is_live(stage, step) }
+
   var answers = Answers()
   @find_live_step(stage, from, edit answers)
 }
