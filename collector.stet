@@ -1,12 +1,12 @@
 // Holds a pipeline's frames, and tells its stages which steps to do.
-part holdings
+part holdings, proofs/collector
 
 import ./graph { Graph, StageId }
 import ./needs { Needs, Reader }
 import ./pattern { Number, Span, endless }
 import ./progress { Progress }
 import ./stream { FrameId, Freed, Held, Stream, times_canceled, times_freed }
-import ./suspects { Suspects }
+import ./suspects { Suspects, watch_is_kept, watched_and_needed }
 
 pub type Start =
   | started(Number)
@@ -43,7 +43,7 @@ pub type Collector<T: Owned> {
   suspects: Suspects,
   pub readonly held_bytes: Int,
 }
-  claim @streams.size == @needs.nodes.size
+  claim @streams.size == @needs.nodes.size and @suspects.spans.size == @needs.nodes.size
   claim @held_bytes == @streams.sum(stream => stream.bytes())
 
   // The step that made a frame has ended for good, so nothing can be delivered in its place.
@@ -52,6 +52,14 @@ pub type Collector<T: Owned> {
       if stream.frames.has(number) {
         number < endless and not @needs.nodes[stage].progress.is_open(number)
       }
+    }
+  }
+
+  // The next collection will come to each frame in memory, and to each running step that it could
+  // cancel, unless they're still needed.
+  claim every stage, stream in @streams {
+    every number: Number {
+      if stream.has_stake(@needs.nodes[stage], number) { @suspects.watches(@needs, stage, number) }
     }
   }
 
@@ -173,6 +181,8 @@ pub fn Collector.start(edit self, stage: StageId) -> Start {
 
   passed_over = @needs.start(stage.index, step)
   @suspects.add_input(@needs, stage.index, passed_over)
+  proof watched_and_needed(old @suspects, old @needs)
+  proof watch_is_kept(@suspects, @needs, old @suspects, old @needs)
   :started(step)
 }
 
@@ -221,7 +231,9 @@ pub fn Collector.deliver(edit self, stage: StageId, step: Number, take frame: T,
   @finish(stage, step)
   @streams[stage.index].store(step, Held { frame, bytes })
   @held_bytes = total
+  spec earlier = @suspects
   @suspects.add(stage.index, Span { start: step, end: step + 1 })
+  proof watch_is_kept(@suspects, @needs, earlier, @needs)
 }
 
 // Ends a running step that makes no frame, or that was abandoned.
@@ -236,6 +248,7 @@ pub fn Collector.finish(edit self, stage: StageId, step: Number) fails Refusal {
   if not @needs.finish(stage.index, step) { fail :not_running }
   @streams[stage.index].end_step(step)
   @suspects.add_input(@needs, stage.index, Span { start: step, end: step + 1 })
+  proof watch_is_kept(@suspects, @needs, old @suspects, old @needs)
 }
 
 // Declares that the stage will start no step before this one. Steps that are running carry on.
@@ -249,6 +262,7 @@ pub fn Collector.advance(edit self, stage: StageId, step: Number) fails Refusal 
 
   given_up = @needs.advance(stage.index, step) else fail :takes_back_progress
   @suspects.add_input(@needs, stage.index, given_up)
+  proof watch_is_kept(@suspects, @needs, old @suspects, old @needs)
 }
 
 // Declares that the stage will start no step from `end` on. Steps that are running carry on.
@@ -262,6 +276,7 @@ pub fn Collector.end_at(edit self, stage: StageId, end: Number) fails Refusal {
 
   given_up = @needs.end_at(stage.index, end) else fail :takes_back_progress
   @suspects.add_input(@needs, stage.index, given_up)
+  proof watch_is_kept(@suspects, @needs, old @suspects, old @needs)
 }
 
 // Removes and returns every frame that no stage can ask for again, and reports the running steps
@@ -269,77 +284,78 @@ pub fn Collector.end_at(edit self, stage: StageId, end: Number) fails Refusal {
 // cheap enough to call after every step.
 pub fn Collector.collect(edit self) -> Collection<T> {
   claim identical(@needs, old @needs)
-  claim @hands_back(old self, result.freed)
+
+  // Just the unneeded frames are handed back, each once and as it was delivered, and all that stays
+  // is needed.
+  claim every each in result.freed { not @is_needed(each.stage, each.number) }
   claim every each in result.freed {
-    each.number < endless and not @is_needed(each.stage, each.number)
+    (old self).holds_frame(each.stage.index, each.number, each.frame)
   }
 
-  claim @reports(old self, result.canceled)
-  claim every job in result.canceled { @needs.is_needless(job.stage.index, job.number) }
+  claim every stage: Size {
+    every number: Number {
+      was_held = (old self).holds(stage, number)
+      is_needed = @needs.is_needed(stage, number)
+      @holds(stage, number) == (was_held and is_needed)
+        and times_freed(result.freed, stage, number) == Int(was_held and not is_needed)
+    }
+  }
+
+  // Just the needless steps are reported, each once, apart from those that were reported before.
+  claim every stage: Size {
+    every step: Number {
+      is_needless = @needs.is_needless(stage, step)
+      is_new = is_needless and not (old self).is_canceled(stage, step)
+      @is_canceled(stage, step) == is_needless
+        and times_canceled(result.canceled, stage, step) == Int(is_new)
+    }
+  }
 
   var collection = Collection<T> { freed: [], canceled: [] }, spans = List<Span>()
-  while @collect_stage(edit spans, edit collection, proof_only(old self)) {
+  while @collect_stage(edit spans, edit collection, proof_only(old @streams)) {
     invariant identical(@needs, old @needs)
-    invariant @keeps_needed(old self) and @hands_back(old self, collection.freed)
-    invariant @reports(old self, collection.canceled)
+    invariant hands_back(@needs, old @streams, @streams, collection.freed)
+    invariant reports(old @streams, @streams, collection.canceled)
   }
 
+  proof watched_and_needed(@suspects, @needs)
   collection
 }
 
-// Whether `freed` lists each frame that has gone, once and as it was delivered, and none was
-// needed.
-spec fn Collector.hands_back(self, before: Collector<T>, freed: [Freed<T>]) -> Bool {
-  @streams.size == before.streams.size
-    and (every each in freed {
-      before.holds_frame(each.stage.index, each.number, each.frame)
-        and not before.is_needed(each.stage, each.number)
-    })
-    and every stage, stream in @streams {
-      every number: Number {
-        was = before.streams[stage].frames
-        if stream.frames.has(number) {
-          identical(stream.frames.get(number), was.get(number))
-            and times_freed(freed, stage, number) == 0
-        } else {
-          times_freed(freed, stage, number) == Int(was.has(number))
-        }
-      }
-    }
-}
-
-// Whether `canceled` lists each step that has been marked as canceled, once, and no mark is lost.
-spec fn Collector.reports(self, before: Collector<T>, canceled: [FrameId]) -> Bool {
-  every stage: Size {
-    every step: Number {
-      times_canceled(canceled, stage, step)
-        == Int(@is_canceled(stage, step)) - Int(before.is_canceled(stage, step))
-    }
-  }
-}
-
-// Looks at one stage's suspects, or returns false if no stage has any. `spans` is scratch space.
+// Looks at one stage's suspects, or returns false if no stage has any. `spans` is scratch space,
+// and `first` is the streams as the collection found them.
 fn Collector.collect_stage(
   edit self,
   edit spans: List<Span>,
   edit collection: Collection<T>,
-  first: ProofOnly<Collector<T>>,
+  first: ProofOnly<List<Stream<T>>>,
 ) -> Bool {
-  proved require identical(@needs, first.needs) and @hands_back(first, collection.freed)
-  proved require @reports(first, collection.canceled)
+  proved require hands_back(@needs, first, @streams, collection.freed)
+  proved require reports(first, @streams, collection.canceled)
   claim identical(@needs, old @needs)
-  claim @keeps_needed(old self) and @hands_back(first, collection.freed)
-  claim @reports(first, collection.canceled)
+  claim result or @suspects.has_none_from(0)
+  claim hands_back(@needs, first, @streams, collection.freed)
+  claim reports(first, @streams, collection.canceled)
 
   stage = @suspects.pop(edit spans) else return false
   @streams[stage].free_unneeded(@needs, stage, spans, edit collection.freed, edit @held_bytes)
   if @needs.nodes[stage].work is :on_demand {
     @streams[stage].cancel_unneeded(@needs, stage, spans, edit collection.canceled)
-    for span in spans {
-      @suspects.add_input(@needs, stage, @needs.nodes[stage].progress.unstarted_in(span))
-    }
+    @suspects.pass_upstream(@needs, stage, spans)
   }
 
+  proof hands_back_more(
+    @needs,
+    first,
+    old @streams,
+    @streams,
+    stage,
+    spans,
+    old collection.freed,
+    collection.freed,
+  )
+  proof watched_and_needed(@suspects, @needs)
+  proof watch_is_kept(@suspects, @needs, old @suspects, old @needs)
   true
 }
 

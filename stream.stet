@@ -2,7 +2,7 @@
 import sorted { SortedMap }
 
 import ./graph { StageId }
-import ./needs { Needs }
+import ./needs { Needs, Node }
 import ./pattern { Number, Span, endless, includes }
 
 // Names a frame by the stage that makes it, and so also names the step that makes it.
@@ -28,6 +28,12 @@ pub spec fn Stream.bytes(self) -> Int {
 
 pub spec fn Stream.holds_frame(self, number: Number, frame: T) -> Bool {
   @frames.get(number) is some(held) and identical(held.frame, frame)
+}
+
+// Whether a collection would have to free a frame or cancel its step, if it weren't needed.
+pub spec fn Stream.has_stake(self, node: Node, number: Number) -> Bool {
+  @frames.has(number)
+    or (node.work is :on_demand and node.progress.is_running(number) and not @canceled.has(number))
 }
 
 pub spec fn times_freed<T: Owned>(freed: [Freed<T>], stage: Int, number: Int) -> Int {
@@ -97,7 +103,13 @@ pub fn Stream.free_unneeded(
 }
 
 // Whether just the unneeded frames in `spans` have gone.
-spec fn Stream.has_freed(self, before: Stream<T>, needs: Needs, stage: Int, spans: [Span]) -> Bool {
+pub spec fn Stream.has_freed(
+  self,
+  before: Stream<T>,
+  needs: Needs,
+  stage: Int,
+  spans: [Span],
+) -> Bool {
   every number: Number {
     if includes(spans, number) and not needs.is_needed(stage, number) {
       not @frames.has(number)
@@ -108,7 +120,7 @@ spec fn Stream.has_freed(self, before: Stream<T>, needs: Needs, stage: Int, span
 }
 
 // Whether the list has gained each frame that has gone, once, and nothing else.
-spec fn Stream.accounts_for(
+pub spec fn Stream.accounts_for(
   self,
   before: Stream<T>,
   stage: Int,
@@ -118,7 +130,9 @@ spec fn Stream.accounts_for(
   listed.size <= freed.size
     and (every i in 0..listed.size { identical(freed[i], listed[i]) })
     and (every i in listed.size..freed.size {
-      freed[i].stage.index == stage and before.holds_frame(freed[i].number, freed[i].frame)
+      freed[i].stage.index == stage
+        and before.holds_frame(freed[i].number, freed[i].frame)
+        and not @frames.has(freed[i].number)
     })
     and every source: Size {
       every number: Number {

@@ -1,5 +1,7 @@
 // The frames that may have stopped being needed since the last collection. A collection looks at
 // no others, so it doesn't slow down as frames pile up behind a stalled stage.
+part proofs/suspects
+
 import ./graph { Input }
 import ./needs { Needs }
 import ./pattern { Number, Span, endless, includes }
@@ -88,6 +90,30 @@ pub fn Suspects.add_input(edit self, needs: Needs, stage: Size, steps: Span) {
     }
 
     @add(input.source.index, Span { start: pattern.window(steps.start).start, end })
+  }
+}
+
+// Adds the input of the unstarted steps that would make these frames of an on-demand stage.
+pub fn Suspects.pass_upstream(edit self, needs: Needs, stage: Size, spans: [Span]) {
+  proved require stage < needs.nodes.size
+  spec progress = needs.nodes[stage].progress
+
+  claim @has_all(old self)
+  claim every step in progress.next..progress.end {
+    if includes(spans, step) { @has_input(needs, stage, step) }
+  }
+
+  claim if (old self).has_none_from(stage) { @has_none_from(stage) }
+
+  for at, span in spans {
+    invariant @has_all(old self)
+    invariant every step in progress.next..progress.end {
+      if includes(spans[..at], step) { @has_input(needs, stage, step) }
+    }
+
+    invariant if (old self).has_none_from(stage) { @has_none_from(stage) }
+
+    @add_input(needs, stage, needs.nodes[stage].progress.unstarted_in(span))
   }
 }
 
