@@ -1,6 +1,8 @@
 // Holds a pipeline's frames, and tells its stages which steps to do.
 part holdings, proofs/collector
 
+import sorted { Entry }
+
 import ./graph { Graph, StageId }
 import ./needs { Needs, Reader }
 import ./pattern { Number, Span, endless }
@@ -85,8 +87,11 @@ pub type Collector<T: Owned> {
     every stage, stream in @streams { identical(stream.frames, (old @streams)[stage].frames) }
   }
 
-  // No call changes a stage's inputs, their patterns or its `work`.
+  // No call changes a stage's inputs, their patterns, its `work` or its name.
   claim every pub method { @needs.has_graph_of(old @needs) }
+  claim every method {
+    every stage, stream in old @streams { @streams.get(stage)?.name == stream.name }
+  }
 
   // A frame that no stage could ask for stays that way.
   claim every pub method { @needs.needs_no_more_than(old @needs) }
@@ -136,7 +141,10 @@ spec fn Collector.keeps_needed(self, before: Collector<T>) -> Bool {
 pub fn Collector.new(graph: Graph) -> Collector<T> {
   // It begins with just the stages that were declared.
   claim result.needs.nodes.size == graph.stages.size
-  claim every index, stage in graph.stages { result.needs.nodes[index].is_fresh(stage) }
+  claim every index, stage in graph.stages {
+    result.needs.nodes[index].is_fresh(stage) and result.streams[index].name == stage.name
+  }
+
   claim every stream in result.streams { stream.frames.is_empty() and stream.canceled.is_empty() }
 
   streams = graph.stages.map(stage => Stream<T>.new(stage.name))

@@ -19,6 +19,7 @@ pub data Node { work: Work, inputs: List<Input>, readers: List<Reader>, progress
 pub type Needs { pub readonly nodes: List<Node> }
   // The readers are the inputs turned around, with none overlooked and none made up.
   claim lists_every_input(@nodes) and lists_only_inputs(@nodes)
+  claim every node in @nodes { node.has_sorted_readers() }
   claim every method { @has_graph_of(old self) and @needs_no_more_than(old self) }
 
 // The answers that one search has found so far, by stage and starting frame.
@@ -148,6 +149,12 @@ spec fn lists_only_inputs(nodes: [Node]) -> Bool {
   }
 }
 
+spec fn Node.has_sorted_readers(self) -> Bool {
+  every j in 0..@readers.size {
+    every i in 0..j { @readers[i].stage <= @readers[j].stage }
+  }
+}
+
 // Whether a stage is just as it was declared, and hasn't started anything.
 pub spec fn Node.is_fresh(self, declared: Stage) -> Bool {
   @work == declared.work
@@ -174,12 +181,14 @@ pub fn Needs.new(graph: Graph) -> Needs {
   for index, stage in graph.stages {
     invariant nodes.size == index and lists_every_input(nodes) and lists_only_inputs(nodes)
     invariant every i in 0..index { nodes[i].is_fresh(graph.stages[i]) }
+    invariant every node in nodes { node.has_sorted_readers() }
 
     progress = Progress.new(stage.first, stage.end)
     nodes.push(Node { work: stage.work, inputs: stage.inputs, readers: [], progress })
     for at, input in stage.inputs {
       invariant nodes.size == index + 1 and lists_only_inputs(nodes)
       invariant every i in 0..=index { nodes[i].is_fresh(graph.stages[i]) }
+      invariant every node in nodes { node.has_sorted_readers() }
       invariant every i in 0..index {
         every each in nodes[i].inputs { lists_reader(nodes, i, each) }
       }
@@ -256,9 +265,29 @@ pub fn Needs.next_frame_for(self, reader: Reader, from: Number) -> Number {
 
 // Sets `holders` to the stages that could still ask for a frame, with each one listed once.
 pub fn Needs.find_holders(self, source: Size, frame: Number, edit holders: List<Size>) {
+  proved require frame < endless
+  claim every stage: Size { holders.has(stage) == @may_ask(stage, source, frame) }
+  claim every j in 0..holders.size {
+    every i in 0..j { holders[i] < holders[j] }
+  }
+
   var answers = Answers()
   holders.clear()
-  for reader in @nodes[source].readers {
+  readers = @nodes[source].readers
+  for at, reader in readers {
+    invariant @agrees_with(answers)
+    invariant every holder in holders {
+      @may_ask(holder, source, frame) and at > 0 and holder <= readers[at - 1].stage
+    }
+
+    invariant every i in 0..at {
+      if @could_ask(readers[i], frame) { holders.has(readers[i].stage) }
+    }
+
+    invariant every j in 0..holders.size {
+      every i in 0..j { holders[i] < holders[j] }
+    }
+
     // A stage that reads a source in several patterns has its entries side by side.
     if holders.last() != reader.stage and @find_frame_for(reader, frame, edit answers) == frame {
       holders.push(reader.stage)
