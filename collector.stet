@@ -157,6 +157,7 @@ pub fn Collector.next_step(self, stage: StageId) -> Number? {
   claim if result is some(first) { @needs.is_wanted(stage.index, first) }
   claim every earlier in 0..(result else endless) { not @needs.is_wanted(stage.index, earlier) }
 
+  @check_id(stage)
   step = @needs.next_wanted_step(stage.index, 0)
   if step < endless { step } else { none }
 }
@@ -180,6 +181,7 @@ pub fn Collector.start(edit self, stage: StageId) -> Start {
   claim @needs.changes_only(before, stage.index)
   claim result is :started(_) or identical(self, old self)
 
+  @check_id(stage)
   step = @next_step(stage) else return :done
   for input in @needs.nodes[stage.index].inputs {
     window = input.pattern.window(step)
@@ -209,6 +211,7 @@ pub fn Collector.get(self, stage: StageId, source: StageId, number: Int) -> read
     succeeds and result is none
   }
 
+  @check_id(stage)
   if not 0 <= number < endless { return none }
   if not @may_ask(stage, source, number) { fail :outside_pattern }
   if @streams[source.index].frames.get(number) is some(held) { return held.frame }
@@ -253,6 +256,7 @@ pub fn Collector.finish(edit self, stage: StageId, step: Number) fails Refusal {
   claim if succeeds { @progress(stage).has_finished(before, step) }
   claim @needs.changes_only(old @needs, stage.index)
 
+  @check_id(stage)
   if not @needs.finish(stage.index, step) { fail :not_running }
   @streams[stage.index].end_step(step)
   @suspects.add_input(@needs, stage.index, Span { start: step, end: step + 1 })
@@ -268,6 +272,7 @@ pub fn Collector.advance(edit self, stage: StageId, step: Number) fails Refusal 
   claim if succeeds { @progress(stage).has_range(before, step, before.end) }
   claim @needs.changes_only(old @needs, stage.index)
 
+  @check_id(stage)
   given_up = @needs.advance(stage.index, step) else fail :takes_back_progress
   @suspects.add_input(@needs, stage.index, given_up)
   proof watch_is_kept(@suspects, @needs, old @suspects, old @needs)
@@ -282,6 +287,7 @@ pub fn Collector.end_at(edit self, stage: StageId, end: Number) fails Refusal {
   claim if succeeds { @progress(stage).has_range(before, before.next, end) }
   claim @needs.changes_only(old @needs, stage.index)
 
+  @check_id(stage)
   given_up = @needs.end_at(stage.index, end) else fail :takes_back_progress
   @suspects.add_input(@needs, stage.index, given_up)
   proof watch_is_kept(@suspects, @needs, old @suspects, old @needs)
@@ -320,32 +326,38 @@ pub fn Collector.collect(edit self) -> Collection<T> {
   }
 
   var collection = Collection<T> { freed: [], canceled: [] }, spans = List<Span>()
-  while @collect_stage(edit spans, edit collection, proof_only(old @streams)) {
+
+  // Suspects only pass upstream, so no stage needs a second visit.
+  for visits in 0..@streams.size {
+    invariant @suspects.has_none_from(@streams.size - visits)
     invariant identical(@needs, old @needs)
     invariant hands_back(@needs, old @streams, @streams, collection.freed)
     invariant reports(old @streams, @streams, collection.canceled)
+
+    if @collect_stage(edit spans, edit collection, proof_only(old @streams)) is none { break }
   }
 
   proof watched_and_needed(@suspects, @needs)
   collection
 }
 
-// Looks at one stage's suspects, or returns false if no stage has any. `spans` is scratch space,
-// and `first` is the streams as the collection found them.
+// Deals with the suspects of the stage furthest downstream that has any, and returns that stage.
+// `spans` is scratch space, and `first` is the streams as the collection found them.
 fn Collector.collect_stage(
   edit self,
   edit spans: List<Span>,
   edit collection: Collection<T>,
   first: ProofOnly<List<Stream<T>>>,
-) -> Bool {
+) -> Size? {
   proved require hands_back(@needs, first, @streams, collection.freed)
   proved require reports(first, @streams, collection.canceled)
   claim identical(@needs, old @needs)
-  claim result or @suspects.has_none_from(0)
+  claim @suspects.has_none_from(result else 0)
+  claim if result is some(stage) { not (old @suspects).has_none_from(stage) }
   claim hands_back(@needs, first, @streams, collection.freed)
   claim reports(first, @streams, collection.canceled)
 
-  stage = @suspects.pop(edit spans) else return false
+  stage = try @suspects.pop(edit spans)
   @streams[stage].free_unneeded(@needs, stage, spans, edit collection.freed, edit @held_bytes)
   if @needs.nodes[stage].work is :on_demand {
     @streams[stage].cancel_unneeded(@needs, stage, spans, edit collection.canceled)
@@ -364,7 +376,7 @@ fn Collector.collect_stage(
   )
   proof watched_and_needed(@suspects, @needs)
   proof watch_is_kept(@suspects, @needs, old @suspects, old @needs)
-  true
+  stage
 }
 
 fn Collector.check_id(self, stage: StageId) {
@@ -374,6 +386,7 @@ fn Collector.check_id(self, stage: StageId) {
 }
 
 fn Collector.may_ask(self, stage: StageId, source: StageId, number: Number) -> Bool {
+  require stage.index < @needs.nodes.size
   claim if number < endless { result == @needs.may_ask(stage.index, source.index, number) }
 
   @needs.nodes[stage.index].inputs.any(input => {

@@ -2,6 +2,10 @@
 
 pub module
 
+must be proved
+must only panic explicitly
+must terminate
+
 import ./collector
 import ./graph
 import ./pattern

@@ -137,6 +137,14 @@ fn Collector.count_holdings(self) -> List<Holding> {
         and every measure: Measure { holding.amount(measure) == @held_of(source, stage, measure) }
     }
 
+    prove every stage: Size {
+      every measure in [Measure.bytes, :sole_bytes] {
+        @held_of(source + 1, stage, measure) <= @held_bytes
+      }
+    } by {
+      holds_at_most_all(self, source + 1, stage, measure)
+    }
+
     for entry in stream.frames.iter() {
       invariant holdings.size == @streams.size
       invariant every held in _rest.entries() { held.key < endless }
@@ -165,7 +173,15 @@ fn add_frame(
   bytes: Size,
   edit holders: List<Size>,
 ) {
+  require source < needs.nodes.size
   proved require holdings.size == needs.nodes.size and number < endless
+  proved require every stage, holding in holdings {
+    every measure in [Measure.bytes, :sole_bytes] {
+      holding.amount(measure) + share(needs, stage, source, number, bytes, measure)
+        <= Int.max_value()
+    }
+  }
+
   claim holdings.size == old holdings.size
   claim every stage, holding in holdings {
     was = (old holdings)[stage]

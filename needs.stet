@@ -205,6 +205,7 @@ pub fn Needs.new(graph: Graph) -> Needs {
 // These four make Progress's calls for one stage, and are the only ways to change a Needs.
 
 pub fn Needs.start(edit self, stage: Size, step: Number) -> Span {
+  require stage < @nodes.size
   proved require @is_wanted(stage, step)
 
   passed_over = @nodes[stage].progress.start(step)
@@ -213,18 +214,24 @@ pub fn Needs.start(edit self, stage: Size, step: Number) -> Span {
 }
 
 pub fn Needs.finish(edit self, stage: Size, step: Number) -> Bool {
+  require stage < @nodes.size
+
   was_running = @nodes[stage].progress.finish(step)
   proof needs_shrink(old self, self)
   was_running
 }
 
 pub fn Needs.advance(edit self, stage: Size, step: Number) -> Span? {
+  require stage < @nodes.size
+
   given_up = @nodes[stage].progress.advance(step)
   proof needs_shrink(old self, self)
   given_up
 }
 
 pub fn Needs.end_at(edit self, stage: Size, end: Number) -> Span? {
+  require stage < @nodes.size
+
   given_up = @nodes[stage].progress.end_at(end)
   proof needs_shrink(old self, self)
   given_up
@@ -234,6 +241,7 @@ pub fn Needs.end_at(edit self, stage: Size, end: Number) -> Span? {
 // none.
 
 pub fn Needs.next_wanted_step(self, stage: Size, from: Number) -> Number {
+  require stage < @nodes.size
   claim from <= result and (result == endless or @is_wanted(stage, result))
   claim every step in from..result { not @is_wanted(stage, step) }
 
@@ -242,6 +250,7 @@ pub fn Needs.next_wanted_step(self, stage: Size, from: Number) -> Number {
 }
 
 pub fn Needs.next_live_step(self, stage: Size, from: Number) -> Number {
+  require stage < @nodes.size
   claim from <= result and (result == endless or @is_live(stage, result))
   claim every step in from..result { not @is_live(stage, step) }
 
@@ -250,6 +259,7 @@ pub fn Needs.next_live_step(self, stage: Size, from: Number) -> Number {
 }
 
 pub fn Needs.next_needed_frame(self, source: Size, from: Number) -> Number {
+  require source < @nodes.size
   claim @is_next_needed(source, from, result)
 
   var answers = Answers()
@@ -257,6 +267,7 @@ pub fn Needs.next_needed_frame(self, source: Size, from: Number) -> Number {
 }
 
 pub fn Needs.next_frame_for(self, reader: Reader, from: Number) -> Number {
+  require reader.stage < @nodes.size
   claim from == endless or (result == from) == @could_ask(reader, from)
 
   var answers = Answers()
@@ -265,6 +276,7 @@ pub fn Needs.next_frame_for(self, reader: Reader, from: Number) -> Number {
 
 // Sets `holders` to the stages that could still ask for a frame, with each one listed once.
 pub fn Needs.find_holders(self, source: Size, frame: Number, edit holders: List<Size>) {
+  require source < @nodes.size
   proved require frame < endless
   claim every stage: Size { holders.has(stage) == @may_ask(stage, source, frame) }
   claim every j in 0..holders.size {
@@ -296,7 +308,8 @@ pub fn Needs.find_holders(self, source: Size, frame: Number, edit holders: List<
 }
 
 fn Needs.find_wanted_step(self, stage: Size, from: Number, edit answers: Answers) -> Number {
-  decreases (max(@nodes.size - stage, 0), 2)
+  decreases (@nodes.size - stage, 2)
+  require stage < @nodes.size
   proved require @agrees_with(answers)
   claim @agrees_with(answers)
   claim from <= result and (result == endless or @is_wanted(stage, result))
@@ -317,7 +330,8 @@ fn Needs.find_wanted_step(self, stage: Size, from: Number, edit answers: Answers
 }
 
 fn Needs.find_live_step(self, stage: Size, from: Number, edit answers: Answers) -> Number {
-  decreases (max(@nodes.size - stage, 0), 3)
+  decreases (@nodes.size - stage, 3)
+  require stage < @nodes.size
   proved require @agrees_with(answers)
   claim @agrees_with(answers)
   claim from <= result and (result == endless or @is_live(stage, result))
@@ -336,14 +350,14 @@ fn Needs.find_live_step(self, stage: Size, from: Number, edit answers: Answers) 
 
 // allow(deep-input): a search goes only as deep as the longest run of on-demand stages.
 fn Needs.find_needed_frame(self, source: Size, from: Number, edit answers: Answers) -> Number {
-  decreases (max(@nodes.size - source, 0), 0)
+  decreases (@nodes.size - source, 0)
+  require source < @nodes.size
   proved require @agrees_with(answers)
   claim @agrees_with(answers) and @is_next_needed(source, from, result)
   claim terminates
 
   var first: Number = endless
   for reader in @nodes[source].readers {
-    if reader.stage <= source { panic("a stage's readers come after it") }
     first = min(first, @find_frame_for(reader, from, edit answers))
     if first == from { break }
   }
@@ -354,7 +368,8 @@ fn Needs.find_needed_frame(self, source: Size, from: Number, edit answers: Answe
 // Paths through the graph meet at a stage with several inputs. Without this, a search would take
 // twice as long for each time that the pipeline splits and joins.
 fn Needs.find_needed_frame_once(self, source: Size, from: Number, edit answers: Answers) -> Number {
-  decreases (max(@nodes.size - source, 0), 1)
+  decreases (@nodes.size - source, 1)
+  require source < @nodes.size
   proved require @agrees_with(answers)
   claim @agrees_with(answers) and @is_next_needed(source, from, result)
 
@@ -365,7 +380,8 @@ fn Needs.find_needed_frame_once(self, source: Size, from: Number, edit answers: 
 }
 
 fn Needs.find_frame_for(self, reader: Reader, from: Number, edit answers: Answers) -> Number {
-  decreases (max(@nodes.size - reader.stage, 0), 4)
+  decreases (@nodes.size - reader.stage, 4)
+  require reader.stage < @nodes.size
   proved require @agrees_with(answers)
   claim @agrees_with(answers)
   claim from <= result and (result == endless or @could_ask(reader, result))

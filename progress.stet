@@ -94,7 +94,8 @@ pub fn Progress.finish(edit self, step: Number) -> Bool {
 
 // Returns the first running step at or after `from`, or `endless` if there's none.
 pub fn Progress.next_running(self, from: Number) -> Number {
-  claim result >= from and (result == endless or @is_running(result))
+  claim result >= from
+  claim result == endless or @is_running(result)
   claim every step in @running { step < from or step >= result }
 
   @running.get(@count_running_before(from)) else endless

@@ -12,6 +12,18 @@ pub type Call =
   | collect
 
 fn make(edit frames: Collector<Int>, call: Call) {
+  claim every source: StageId {
+    every number: Number {
+      if frames.is_needed(source, number) {
+        (old frames).is_needed(source, number) and every frame: Int {
+          if (old frames).holds_frame(source.index, number, frame) {
+            frames.holds_frame(source.index, number, frame)
+          }
+        }
+      }
+    }
+  }
+
   match call {
     :start(stage) => _ = frames.start(stage)
     :deliver(stage, step, frame, bytes) => frames.deliver(stage, step, frame, bytes) catch _ {}

@@ -74,6 +74,8 @@ pub fn Stream.free_unneeded(
 ) {
   spec before = old self
 
+  require stage < needs.nodes.size
+  proved require held_bytes >= @bytes()
   claim @has_freed(before, needs, stage, spans)
   claim @accounts_for(before, stage, old freed, freed)
   claim held_bytes - @bytes() == old held_bytes - before.bytes()
@@ -95,7 +97,7 @@ pub fn Stream.free_unneeded(
 
       from = number + 1
       if needs.next_needed_frame(stage, number) == number { continue }
-      Held { frame, bytes } = @frames.remove(number) else panic("the frame was just found")
+      Held { frame, bytes } = @frames.remove(number) else never
       held_bytes -= bytes
       freed.push(Freed { stage: StageId { index: stage }, number, frame })
     }
@@ -153,7 +155,8 @@ pub fn Stream.cancel_unneeded(
 ) {
   spec before = old self
 
-  proved require stage < needs.nodes.size and needs.nodes[stage].work is :on_demand
+  require stage < needs.nodes.size
+  proved require needs.nodes[stage].work is :on_demand
   claim @has_canceled(before, needs, stage, spans)
   claim @reports(before, stage, old canceled, canceled)
   claim identical(@frames, before.frames)
@@ -213,7 +216,8 @@ spec fn Stream.reports(
 }
 
 fn Stream.next_held(self, from: Number) -> Number? {
-  claim if result is some(found) { found >= from and @frames.has(found) }
+  claim if result is some(found) { found >= from }
+  claim if result is some(found) { @frames.has(found) }
   claim every number: Number {
     if number >= from and @frames.has(number) { result is some(found) and found <= number }
   }

@@ -53,6 +53,7 @@ pub fn Suspects.new(stage_count: Size) -> Suspects {
 
 // Adds some of the frames that `source` makes, whether or not it has made them yet.
 pub fn Suspects.add(edit self, source: Size, frames: Span) {
+  require source < @spans.size
   claim @has_all(old self)
   claim every frame in frames.start..frames.end { @has(source, frame) }
   claim every other, spans in @spans { other == source or spans == (old @spans)[other] }
@@ -65,6 +66,7 @@ pub fn Suspects.add(edit self, source: Size, frames: Span) {
 
 // Adds the input of some steps, any of which may have stopped being live.
 pub fn Suspects.add_input(edit self, needs: Needs, stage: Size, steps: Span) {
+  require stage < needs.nodes.size, @spans.size == needs.nodes.size
   claim @has_all(old self)
   claim every step in steps.start..steps.end { @has_input(needs, stage, step) }
   claim if (old self).has_none_from(stage) { @has_none_from(stage) }
@@ -95,7 +97,7 @@ pub fn Suspects.add_input(edit self, needs: Needs, stage: Size, steps: Span) {
 
 // Adds the input of the unstarted steps that would make these frames of an on-demand stage.
 pub fn Suspects.pass_upstream(edit self, needs: Needs, stage: Size, spans: [Span]) {
-  proved require stage < needs.nodes.size
+  require stage < needs.nodes.size, @spans.size == needs.nodes.size
   spec progress = needs.nodes[stage].progress
 
   claim @has_all(old self)

@@ -86,3 +86,18 @@ proof fn shares_take_frames<T: Owned>(
 
   if entries.size > 0 { shares_take_frames(needs, stage, source, entries[1..]) }
 }
+
+proof fn holds_at_most_all<T: Owned>(
+  collector: Collector<T>,
+  count: Int,
+  stage: Size,
+  measure: Measure,
+) {
+  require 0 <= count <= collector.streams.size, measure is not :frames
+  decreases count
+  claim collector.held_of(count, stage, measure)
+    <= collector.streams[..count].sum(stream => stream.bytes())
+  claim collector.held_of(count, stage, measure) <= collector.held_bytes
+
+  if count > 0 { holds_at_most_all(collector, count - 1, stage, measure) }
+}

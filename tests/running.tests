@@ -1,4 +1,6 @@
 import framegc { Collector, FrameId, Graph, Stage, endless }
+import sim
+import tasks
 
 import ./lab { Lab, run }
 
@@ -68,4 +70,29 @@ test "a refusal says what was wrong" {
   var lab = Lab.new(), message = ""
   lab.frames.finish(lab.scan, 0) catch refusal { message = "{refusal}" }
   expect message == "that step isn't running"
+}
+
+type Call = next_step | start | get | deliver | finish | advance | end_at
+
+test "every call panics on a stage that's past the last one" {
+  stage = Lab.new().thumbnails
+  call = each(Call.all)
+  sim.allow_panics(1)
+  var has_panicked = false
+  tasks.isolated(() => {
+    var frames = Collector<Int>.new(Graph.new())
+    match call {
+      :next_step => _ = frames.next_step(stage)
+      :start => _ = frames.start(stage)
+      :get => _ = frames.get(stage, stage, -1) catch _ { return }
+      :deliver => frames.deliver(stage, 0, 0, 1) catch _ {}
+      :finish => frames.finish(stage, 0) catch _ {}
+      :advance => frames.advance(stage, 0) catch _ {}
+      :end_at => frames.end_at(stage, 0) catch _ {}
+    }
+  }) catch report {
+    has_panicked = report.reason is :panic
+  }
+
+  expect has_panicked
 }
