@@ -43,6 +43,7 @@ pub type Collector<T: Owned> {
   needs: Needs,
   streams: List<Stream<T>>,
   suspects: Suspects,
+  spans: List<Span>,  // Scratch space for a collection, kept to save an allocation in each one.
   pub readonly held_bytes: Int,
 }
   claim @streams.size == @needs.nodes.size and @suspects.spans.size == @needs.nodes.size
@@ -149,7 +150,7 @@ pub fn Collector.new(graph: Graph) -> Collector<T> {
 
   streams = graph.stages.map(stage => Stream<T>.new(stage.name))
   suspects = Suspects.new(graph.stages.size)
-  Collector { needs: Needs.new(graph), streams, suspects, held_bytes: 0 }
+  Collector { needs: Needs.new(graph), streams, suspects, spans: [], held_bytes: 0 }
 }
 
 // Returns the step that `start` would try, or none if the stage has none left that's wanted.
@@ -325,7 +326,7 @@ pub fn Collector.collect(edit self) -> Collection<T> {
     }
   }
 
-  var collection = Collection<T> { freed: [], canceled: [] }, spans = List<Span>()
+  var collection = Collection<T> { freed: [], canceled: [] }
 
   // Suspects only pass upstream, so no stage needs a second visit.
   for visits in 0..@streams.size {
@@ -334,7 +335,7 @@ pub fn Collector.collect(edit self) -> Collection<T> {
     invariant hands_back(@needs, old @streams, @streams, collection.freed)
     invariant reports(old @streams, @streams, collection.canceled)
 
-    if @collect_stage(edit spans, edit collection, proof_only(old @streams)) is none { break }
+    if @collect_stage(edit collection, proof_only(old @streams)) is none { break }
   }
 
   proof watched_and_needed(@suspects, @needs)
@@ -342,10 +343,9 @@ pub fn Collector.collect(edit self) -> Collection<T> {
 }
 
 // Deals with the suspects of the stage furthest downstream that has any, and returns that stage.
-// `spans` is scratch space, and `first` is the streams as the collection found them.
+// `first` is the streams as the collection found them.
 fn Collector.collect_stage(
   edit self,
-  edit spans: List<Span>,
   edit collection: Collection<T>,
   first: ProofOnly<List<Stream<T>>>,
 ) -> Size? {
@@ -357,11 +357,11 @@ fn Collector.collect_stage(
   claim hands_back(@needs, first, @streams, collection.freed)
   claim reports(first, @streams, collection.canceled)
 
-  stage = try @suspects.pop(edit spans)
-  @streams[stage].free_unneeded(@needs, stage, spans, edit collection.freed, edit @held_bytes)
+  stage = try @suspects.pop(edit @spans)
+  @streams[stage].free_unneeded(@needs, stage, @spans, edit collection.freed, edit @held_bytes)
   if @needs.nodes[stage].work is :on_demand {
-    @streams[stage].cancel_unneeded(@needs, stage, spans, edit collection.canceled)
-    @suspects.pass_upstream(@needs, stage, spans)
+    @streams[stage].cancel_unneeded(@needs, stage, @spans, edit collection.canceled)
+    @suspects.pass_upstream(@needs, stage, @spans)
   }
 
   proof hands_back_more(
@@ -370,7 +370,7 @@ fn Collector.collect_stage(
     old @streams,
     @streams,
     stage,
-    spans,
+    @spans,
     old collection.freed,
     collection.freed,
   )
