@@ -230,7 +230,11 @@ pub fn Collector.deliver(edit self, stage: StageId, step: Number, take frame: T,
   claim if fails { identical(self, old self) }
   claim if succeeds { @progress(stage).has_finished(before, step) }
   claim @needs.changes_only(old @needs, stage.index)
-  claim if succeeds { @holds_frame(stage.index, step, old frame) }
+  claim if succeeds {
+    @holds_frame(stage.index, step, old frame)
+      and @streams[stage.index].frames.get(step)?.bytes == bytes
+  }
+
   claim every source, stream in @streams {
     every number: Number {
       (source == stage.index and number == step)
