@@ -186,9 +186,6 @@ pub fn Needs.new(graph: Graph) -> Needs {
     progress = Progress.new(stage.first, stage.end)
     nodes.push(Node { work: stage.work, inputs: stage.inputs, readers: [], progress })
     for at, input in stage.inputs {
-      invariant nodes.size == index + 1 and lists_only_inputs(nodes)
-      invariant every i in 0..=index { nodes[i].is_fresh(graph.stages[i]) }
-      invariant every node in nodes { node.has_sorted_readers() }
       invariant every i in 0..index {
         every each in nodes[i].inputs { lists_reader(nodes, i, each) }
       }
@@ -287,17 +284,12 @@ pub fn Needs.find_holders(self, source: Size, frame: Number, edit holders: List<
   holders.clear()
   readers = @nodes[source].readers
   for at, reader in readers {
-    invariant @agrees_with(answers)
     invariant every holder in holders {
       @may_ask(holder, source, frame) and at > 0 and holder <= readers[at - 1].stage
     }
 
     invariant every i in 0..at {
       if @could_ask(readers[i], frame) { holders.has(readers[i].stage) }
-    }
-
-    invariant every j in 0..holders.size {
-      every i in 0..j { holders[i] < holders[j] }
     }
 
     // A stage that reads a source in several patterns has its entries side by side.

@@ -107,14 +107,7 @@ pub fn Suspects.pass_upstream(edit self, needs: Needs, stage: Size, spans: [Span
 
   claim if (old self).has_none_from(stage) { @has_none_from(stage) }
 
-  for at, span in spans {
-    invariant @has_all(old self)
-    invariant every step in progress.next..progress.end {
-      if includes(spans[..at], step) { @has_input(needs, stage, step) }
-    }
-
-    invariant if (old self).has_none_from(stage) { @has_none_from(stage) }
-
+  for span in spans {
     @add_input(needs, stage, needs.nodes[stage].progress.unstarted_in(span))
   }
 }

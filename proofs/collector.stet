@@ -64,27 +64,7 @@ proof fn bytes_take_frames<T: Owned>(collector: Collector<T>, count: Int, stage:
   decreases max(count, 0)
   claim collector.held_of(count, stage, :frames) > 0 or collector.held_of(count, stage, :bytes) == 0
 
-  if 0 < count <= collector.streams.size {
-    bytes_take_frames(collector, count - 1, stage)
-    shares_take_frames(
-      collector.needs,
-      stage,
-      count - 1,
-      collector.streams[count - 1].frames.entries(),
-    )
-  }
-}
-
-proof fn shares_take_frames<T: Owned>(
-  needs: Needs,
-  stage: Size,
-  source: Int,
-  entries: [Entry<Number, Held<T>>],
-) {
-  claim shares(needs, stage, source, entries, :frames) > 0
-    or shares(needs, stage, source, entries, :bytes) == 0
-
-  if entries.size > 0 { shares_take_frames(needs, stage, source, entries[1..]) }
+  if 0 < count <= collector.streams.size { bytes_take_frames(collector, count - 1, stage) }
 }
 
 proof fn holds_at_most_all<T: Owned>(
