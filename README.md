@@ -82,22 +82,50 @@ frame is the subset-sum problem. A plain window, or paths that split and join at
 don't have this cost.
 
 ## What's proved
-- A collection never frees a frame that a stage could still ask for, and never cancels a step whose
-  frame one could. That takes in every declared input, and needs that pass through on-demand stages.
-- `next_step` gives exactly the first step that's still wanted.
-- No call takes back a stage's progress. `advance` and `end_at` fail exactly when asked to.
-- A `deliver`, `finish`, `advance` or `end_at` that's refused changes nothing.
+These hold for every graph, every frame number and every order of calls.
 
-The collector's proofs are checked for the frame types that this project uses.
+- **No frame is lost.** Once a frame is delivered, a stage that may ask for it gets that very frame
+  from `get`, whatever calls came between. A frame that no stage could ask for stays that way.
+- **No frame is kept too long.** A collection frees exactly the frames that no stage could ask for,
+  and hands each back once, as it was delivered. So after one, all that's in memory is covered by
+  the pattern of some step that's running or still wanted, however long a stage stalls.
+- **Just the needless work is canceled.** A collection reports each running step of an `:on_demand`
+  stage whose frame no stage could ask for, once, and no other step.
+- **"Could ask" follows the graph that you declared,** with every input and no others, and with the
+  needs that pass through on-demand stages. No call changes a stage's inputs, `work` or name.
+- **Progress only moves forward.** `advance` and `end_at` fail exactly when asked to take it back.
+  `finish` and `deliver` succeed exactly when the step is running and the bytes fit. A call changes
+  only its own stage's progress, as the table above says, and one that's refused changes nothing.
+- **The answers are exact.** `next_step` and `start` choose the first wanted step, and `start` waits
+  just when some of that step's input is still to come. `get` gives a frame, none or a refusal as
+  the table says.
+- **Memory is counted correctly.** `held_bytes` is the sum of the sizes of the frames in memory.
+  `holdings` counts what each stage could ask for and ranks the stages, and no stage holds more than
+  `top_holder`.
+- **Every call ends, and no index or sum goes out of range,** apart from the cases below.
+
+The main claims are in collector.stet, holdings.stet and proved.stet, and needs.stet defines "could
+ask". proofs/suspects.stet explains why a collection can look at so few frames and miss none.
+
+## Where the proofs stop
+- They're checked for the frame types that this project uses, and those in proved.stet for `Int`.
+  They assume that Stet's own libraries work as they say, and that memory doesn't run out.
+- They don't limit time or memory, and a search can be slow (see Speed).
+- They don't limit the depth of a search, so a long enough row of on-demand stages overflows the
+  stack. Those five recursive calls are the unproved guards that `stet add` reports. The two loops
+  that it reports are proved to end, by `stet prove`, and not by its own quicker check.
+- A stage's count of frames in `holdings` keeps its overflow check, which would take 2^63 frames.
+- They take the `bytes` that you give `deliver` on trust.
+
+## What's checked at run time
+A number outside its type's range panics. So does a `StageId` past the last stage, as an input or as
+the stage that makes a call. As the `source` of a `get`, it's treated as outside the pattern. An id
+from the wrong graph whose position exists in this one isn't noticed, and is taken for that stage.
 
 ## What's only tested
-These are compared with a brute-force model, on random graphs and calls:
-- The next collection frees every frame that nobody could ask for, and hands it back once. So a
-  stalled stage holds only what its pattern covers.
-- A frame that nobody could ask for stays that way, whatever calls come later.
-- Every needless running step is reported, once.
-- A new collector begins with each stage's `work`, `first` and `end` as they were declared.
-- The answers of `start`, `get`, `holdings`, `top_holder` and `held_bytes`.
-
-A number outside its type's range panics at run time, and so does a `StageId` past the last stage.
-An id from the wrong graph whose position exists in this one is taken for that stage.
+- That the claims' idea of "could ask" is the intended one. Random calls are compared with a
+  brute-force model that shares no code with them, on graphs of up to twelve stages, windows of up
+  to 21 frames, and numbers near 0, 2^32, 2^60 and `endless`.
+- Which refusal `deliver`, `finish`, `advance` and `end_at` give, and which frame `start` names when
+  it's waiting for several.
+- That workers can share a collector through a port.
