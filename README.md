@@ -112,15 +112,15 @@ ask". proofs/suspects.stet explains why a collection can look at so few frames a
   They assume that Stet's own libraries work as they say, and that memory doesn't run out.
 - They don't limit time or memory, and a search can be slow (see Speed).
 - They don't limit the depth of a search, so a long enough row of on-demand stages overflows the
-  stack. Those five recursive calls are the unproved guards that `stet add` reports. The two loops
-  that it reports are proved to end, by `stet prove`, and not by its own quicker check.
-- A stage's count of frames in `holdings` keeps its overflow check, which would take 2^63 frames.
+  stack.
+- The only guards that aren't proved are those five recursive calls, and the count of a stage's
+  frames in `holdings`, which would overflow at 2^63. `stet add` also reports two loops and the two
+  calls of `panic` in stream.stet. `stet prove` shows that those end and can't be reached.
 - They take the `bytes` that you give `deliver` on trust.
 
 ## What's checked at run time
-A number outside its type's range panics. So does a `StageId` past the last stage, as an input or as
-the stage that makes a call. As the `source` of a `get`, it's treated as outside the pattern. An id
-from the wrong graph whose position exists in this one isn't noticed, and is taken for that stage.
+A number outside its type's range panics, and so does a `StageId` past the last stage. An id from
+the wrong graph whose position exists in this one isn't noticed, and is taken for that stage.
 
 ## What's only tested
 - That the claims' idea of "could ask" is the intended one. Random calls are compared with a
@@ -129,3 +129,4 @@ from the wrong graph whose position exists in this one isn't noticed, and is tak
 - Which refusal `deliver`, `finish`, `advance` and `end_at` give, and which frame `start` names when
   it's waiting for several.
 - That workers can share a collector through a port.
+- That a program with a frame type of its own can be released, without redoing these proofs.

@@ -45,8 +45,7 @@ pub type Collector<T: Owned> {
   suspects: Suspects,
   spans: List<Span>,  // Scratch space for a collection, kept to save an allocation in each one.
   pub readonly held_bytes: Int,
-}
-  claim @streams.size == @needs.nodes.size and @suspects.spans.size == @needs.nodes.size
+} where streams.size == needs.nodes.size and suspects.spans.size == needs.nodes.size
   claim @held_bytes == @streams.sum(stream => stream.bytes())
 
   // The step that made a frame has ended for good, so nothing can be delivered in its place.
@@ -184,10 +183,8 @@ pub fn Collector.start(edit self, stage: StageId) -> Start {
 
   @check_id(stage)
   step = @next_step(stage) else return :done
-  for input in @needs.nodes[stage.index].inputs {
-    window = input.pattern.window(step)
-    number = @needs.nodes[input.source.index].progress.next_open(window.start)
-    if number < window.end { return :waiting(FrameId { stage: input.source, number }) }
+  if @needs.missing_input(stage.index, step) is some((source, number)) {
+    return :waiting(FrameId { stage: source, number })
   }
 
   passed_over = @needs.start(stage.index, step)
@@ -213,6 +210,7 @@ pub fn Collector.get(self, stage: StageId, source: StageId, number: Int) -> read
   }
 
   @check_id(stage)
+  @check_id(source)
   if not 0 <= number < endless { return none }
   if not @may_ask(stage, source, number) { fail :outside_pattern }
   if @streams[source.index].frames.get(number) is some(held) { return held.frame }
@@ -248,7 +246,7 @@ pub fn Collector.deliver(edit self, stage: StageId, step: Number, take frame: T,
   @streams[stage.index].store(step, Held { frame, bytes })
   @held_bytes = total
   spec earlier = @suspects
-  @suspects.add(stage.index, Span { start: step, end: step + 1 })
+  @suspects.add(stage.index, Span.only(step))
   proof watch_is_kept(@suspects, @needs, earlier, @needs)
 }
 
@@ -264,7 +262,7 @@ pub fn Collector.finish(edit self, stage: StageId, step: Number) fails Refusal {
   @check_id(stage)
   if not @needs.finish(stage.index, step) { fail :not_running }
   @streams[stage.index].end_step(step)
-  @suspects.add_input(@needs, stage.index, Span { start: step, end: step + 1 })
+  @suspects.add_input(@needs, stage.index, Span.only(step))
   proof watch_is_kept(@suspects, @needs, old @suspects, old @needs)
 }
 

@@ -90,7 +90,7 @@ pub fn Collector.holdings(self) -> List<Holding> {
 
   var holdings = @count_holdings()
   holdings.retain(holding => holding.frames > 0)
-  holdings.sort_by(holding => (-holding.bytes, -holding.sole_bytes))
+  holdings.sort_with((a, b) => (a.bytes, a.sole_bytes) > (b.bytes, b.sole_bytes))
   holdings
 }
 

@@ -7,7 +7,7 @@
 // on-demand stage whose inputs lead to questions that no other path asks (README.md, Speed).
 part proofs/needs
 
-import ./graph { Graph, Input, Stage, Work }
+import ./graph { Graph, Input, Stage, StageId, Work }
 import ./pattern { Number, Pattern, Span, endless }
 import ./progress { Progress }
 
@@ -201,7 +201,7 @@ pub fn Needs.new(graph: Graph) -> Needs {
 
 // These four make Progress's calls for one stage, and are the only ways to change a Needs.
 
-pub fn Needs.start(edit self, stage: Size, step: Number) -> Span {
+internal fn Needs.start(edit self, stage: Size, step: Number) -> Span {
   require stage < @nodes.size
   proved require @is_wanted(stage, step)
 
@@ -271,8 +271,26 @@ pub fn Needs.next_frame_for(self, reader: Reader, from: Number) -> Number {
   @find_frame_for(reader, from, edit answers)
 }
 
+// Returns a frame that a step has to wait for, if there is one.
+pub fn Needs.missing_input(self, stage: Size, step: Number) -> (StageId, Number)? {
+  require stage < @nodes.size
+  claim if result is some((source, frame)) {
+    @waits_for(stage, step, source.index, frame)
+  } else {
+    @has_input_for(stage, step)
+  }
+
+  for input in @nodes[stage].inputs {
+    window = input.pattern.window(step)
+    frame = @nodes[input.source.index].progress.next_open(window.start)
+    if frame < window.end { return (input.source, frame) }
+  }
+
+  none
+}
+
 // Sets `holders` to the stages that could still ask for a frame, with each one listed once.
-pub fn Needs.find_holders(self, source: Size, frame: Number, edit holders: List<Size>) {
+internal fn Needs.find_holders(self, source: Size, frame: Number, edit holders: List<Size>) {
   require source < @nodes.size
   proved require frame < endless
   claim every stage: Size { holders.has(stage) == @may_ask(stage, source, frame) }

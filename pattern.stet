@@ -12,6 +12,11 @@ pub data Span { start: Number, end: Number }
 
 pub fn Span.is_empty(self) -> Bool { @start >= @end }
 
+// The span of one number. It's empty for `endless`, which isn't a frame or a step.
+internal fn Span.only(number: Number) -> Span {
+  Span { start: number, end: min(number + 1, endless) }
+}
+
 pub spec fn includes(spans: [Span], number: Int) -> Bool {
   any span in spans { span.start <= number < span.end }
 }

@@ -48,7 +48,7 @@ pub fn Stream.new(take name: Text) -> Stream<T> {
   Stream { name, frames: SortedMap.new(), canceled: Set() }
 }
 
-pub fn Stream.store(edit self, number: Number, take held: Held<T>) {
+internal fn Stream.store(edit self, number: Number, take held: Held<T>) {
   proved require not @frames.has(number)
   claim @bytes() == (old self).bytes() + old held.bytes
   claim every other: Number {
@@ -64,7 +64,7 @@ pub fn Stream.end_step(edit self, step: Number) { @canceled.swap_remove(step) }
 
 // Moves the frames in `spans` that nobody could ask for to `freed`, and takes their sizes off
 // `held_bytes`.
-pub fn Stream.free_unneeded(
+internal fn Stream.free_unneeded(
   edit self,
   needs: Needs,
   stage: Size,
@@ -76,6 +76,7 @@ pub fn Stream.free_unneeded(
 
   require stage < needs.nodes.size
   proved require held_bytes >= @bytes()
+  claim never panics except ["deep recursion"]
   claim @has_freed(before, needs, stage, spans)
   claim @accounts_for(before, stage, old freed, freed)
   claim held_bytes - @bytes() == old held_bytes - before.bytes()
@@ -97,8 +98,8 @@ pub fn Stream.free_unneeded(
 
       from = number + 1
       if needs.next_needed_frame(stage, number) == number { continue }
-      Held { frame, bytes } = @frames.remove(number) else never
-      held_bytes -= bytes
+      Held { frame, bytes } = @frames.remove(number) else panic("the frame was just found")
+      held_bytes = held_bytes.checked_sub(bytes) else panic("the total includes this frame")
       freed.push(Freed { stage: StageId { index: stage }, number, frame })
     }
   }
@@ -146,7 +147,7 @@ pub spec fn Stream.accounts_for(
 
 // Adds the running steps in `spans` whose frames nobody could ask for to `canceled`, unless they
 // were reported before.
-pub fn Stream.cancel_unneeded(
+internal fn Stream.cancel_unneeded(
   edit self,
   needs: Needs,
   stage: Size,

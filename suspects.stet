@@ -115,9 +115,9 @@ pub fn Suspects.pass_upstream(edit self, needs: Needs, stage: Size, spans: [Span
 // Returns the stage with suspects that's furthest downstream, and moves them to `spans`, in order
 // and without overlaps. So a collection visits a stage once, after all of its readers.
 pub fn Suspects.pop(edit self, edit spans: List<Span>) -> Size? {
+  claim if result is some(stage) { stage < @spans.size }
   claim if result is some(stage) {
-    stage < @spans.size
-      and not (old self).has_none_from(stage)
+    not (old self).has_none_from(stage)
       and @has_none_from(stage)
       and (every source, left in @spans { source == stage or left == (old @spans)[source] })
       and every frame: Number { includes(spans, frame) == (old self).has(stage, frame) }

@@ -96,3 +96,15 @@ test "every call panics on a stage that's past the last one" {
 
   expect has_panicked
 }
+
+test "get panics on a source that's past the last stage" {
+  source = Lab.new().thumbnails
+  sim.allow_panics(1)
+  var graph = Graph.new()
+  scan = graph.add(Stage { name: "scan", work: :every_step })
+  frames = Collector<Int>.new(graph)
+  expect tasks.isolated(() => frames.get(scan, source, 0) succeeds) fails tasks.StopReport {
+    reason: :panic,
+    ..,
+  }
+}

@@ -1,0 +1,32 @@
+#!/bin/sh
+# Releases README.md's example as a program of its own, whose frame type this package never uses.
+#
+# Such a build checks the generic code again, with no help from the claims. So it fails if a guard
+# there needs one, and has to redo the proofs if a `pub` function gains a `proved require`.
+set -eu
+
+package=$PWD
+program=$(mktemp -d)
+trap 'rm -rf "$program"' EXIT
+cd "$program"
+
+stet new . tool empty
+stet add "$package" lab/framegc
+awk '/^```/ { inside = /stet/; next } inside' "$package/README.md" > src/main.stet
+stet release > report 2>&1 || { cat report; exit 1; }
+if grep '^Proved' report; then
+  echo "a user's release had to prove this package's claims"
+  exit 1
+fi
+
+out/main > printed
+cat > expected <<'END'
+thumbnails holds 3 frames
+shrank the pixels of frame 0
+freed frame 0
+shrank the pixels of frame 24
+freed frame 24
+shrank the pixels of frame 48
+freed frame 48
+END
+diff expected printed
