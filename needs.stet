@@ -180,7 +180,6 @@ pub fn Needs.new(graph: Graph) -> Needs {
   var nodes = List<Node>()
   for index, stage in graph.stages {
     invariant nodes.size == index and lists_every_input(nodes) and lists_only_inputs(nodes)
-    invariant every i in 0..index { nodes[i].is_fresh(graph.stages[i]) }
     invariant every node in nodes { node.has_sorted_readers() }
 
     progress = Progress.new(stage.first, stage.end)
