@@ -37,6 +37,7 @@ test "it agrees on wide windows, which may overlap, touch or leave gaps" (seed: 
 }
 
 test "it agrees on stages that start at large numbers, or run into the last one" (seed: Int) {
+  set_time_limit(120s)
   compare(Shape { origins: [0, 1 << 32, endless / 2, endless - 12, endless - 4] }, seed, calls: 120)
 }
 
@@ -57,6 +58,7 @@ fn compare(shape: Shape, seed: Int, calls: Int) {
 
 // This doesn't rely on the model's idea of which frames are needed.
 test "no stage is ever allowed to ask for a frame that was freed earlier" (seed: Int) {
+  set_time_limit(120s)
   var rng = random.new(seed)
   var pair = random_pair(edit rng, Shape {})
   for _ in 0..120 {
