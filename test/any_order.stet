@@ -1,0 +1,48 @@
+// Starts all of a night's steps, as a program does to share them out among workers, and then ends
+// them out of order. That must take about as long as ending them in order does.
+import framegc { Collector, Graph, Input, Pattern, Stage }
+
+const night = 12 * 60 * 60 * 24  // Twelve hours of film, at 24 frames a second.
+
+// Jumping around in memory costs a few times as much, and a busy machine adds to that. Work that
+// grows with the film costs hundreds of times as much.
+const allowed_slowdown = 30
+
+data TooSlow { name: Text, steps_done: Int, limit: Duration }
+data WrongFrames { name: Text, freed: Int }
+
+// Scans and denoises the steps in this order, with a collection after each, and returns the time
+// that it took.
+fn run(name: Str, pattern: Pattern, order: [Int], limit: Duration) -> Duration {
+  var graph = Graph.new()
+  scan = graph.add(Stage { name: "scan", work: :on_demand, end: night })
+  inputs: List<Input> = [Input { source: scan, pattern }]
+  denoise = graph.add(Stage { name: "denoise", work: :every_step, inputs, end: night })
+
+  start = Clock.monotonic()
+  var frames = Collector<Int>.new(graph), freed = 0, steps_done = 0
+  for stage in [scan, denoise] {
+    while frames.start(stage) is :started(_) {}
+    for step in order {
+      frames.deliver(stage, step, step, 1)
+      freed += frames.collect().freed.size
+      steps_done += 1
+      if steps_done % 1024 == 0 and Clock.monotonic() - start > limit {
+        fail TooSlow { name, steps_done, limit }
+      }
+    }
+  }
+
+  if freed != 2 * night { fail WrongFrames { name, freed } }
+  elapsed = Clock.monotonic() - start
+  Console.print("{name}: {steps_done} steps of {elapsed.micros() * 1000 / steps_done} ns")
+  elapsed
+}
+
+fn main() {
+  nearby = Pattern { before: 2, after: 2 }
+  limit = run("in order", nearby, List.filled_by(night, i => i), 10m) * allowed_slowdown
+
+  eight_reels = List.filled_by(night, i => i % 8 * (night / 8) + i / 8)
+  _ = run("eight workers with a reel each", nearby, eight_reels, limit)
+}
