@@ -1,6 +1,7 @@
 // Starts all of a night's steps, as a program does to share them out among workers, and then ends
 // them out of order. That must take about as long as ending them in order does.
 import framegc { Collector, Graph, Input, Pattern, Stage }
+import random { Rng }
 
 const night = 12 * 60 * 60 * 24  // Twelve hours of film, at 24 frames a second.
 
@@ -39,10 +40,36 @@ fn run(name: Str, pattern: Pattern, order: [Int], limit: Duration) -> Duration {
   elapsed
 }
 
+// Cuts the film into reels, which are shuffled, and each run forward or backward. A few workers or
+// many take a reel each, do a step in turn, and then take the next reels.
+fn draw_order(edit rng: Rng, reel_count: Int) -> List<Int> {
+  var reels = List.filled_by(reel_count, reel => {
+    first = reel * night / reel_count
+    List.filled_by((reel + 1) * night / reel_count - first, i => first + i)
+  })
+
+  rng.shuffle(edit reels)
+  for edit reel in reels {
+    if rng.chance(0.5) { reel.reverse() }
+  }
+
+  var order = List<Int>()
+  for batch in reels.chunks(rng.between(1, reel_count)) {
+    for i in 0..night.ceil_div(reel_count) { order += batch.filter_map(reel => reel.get(i)) }
+  }
+
+  order
+}
+
 fn main() {
   nearby = Pattern { before: 2, after: 2 }
   limit = run("in order", nearby, List.filled_by(night, i => i), 10m) * allowed_slowdown
 
   eight_reels = List.filled_by(night, i => i % 8 * (night / 8) + i / 8)
   _ = run("eight workers with a reel each", nearby, eight_reels, limit)
+
+  var rng = random.new(1)
+  for reel_count in [2, 5, 100, 10_000, night] {
+    _ = run("{reel_count} reels", nearby, draw_order(edit rng, reel_count), limit)
+  }
 }
