@@ -161,7 +161,7 @@ pub spec fn Node.is_fresh(self, declared: Stage) -> Bool {
     and @inputs == declared.inputs
     and @progress.next == declared.first
     and @progress.end == declared.end
-    and @progress.running.size == 0
+    and @progress.running.is_empty()
 }
 
 // Whether the two have the same stages, and differ only in their progress.

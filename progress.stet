@@ -1,15 +1,17 @@
 // How far one stage has got. Its fields can be changed only here, and only in one direction.
+import sorted { SortedMap }
+
 import ./pattern { Number, Span, endless }
 
 // A stage starts its steps in order, and may finish them in any order.
 pub type Progress {
   pub readonly next: Number,  // The steps before this have been started or given up.
-  pub readonly end: Number,   // The steps from this one on have been given up.
-  pub readonly running: Deque<Number>,
+  pub readonly end: Number,  // The steps from this one on have been given up.
+  pub readonly running: SortedMap<Number, ()>,  // Unlike a SortedSet, this has claims.
 }
-  claim every step in @running { step < @next }
-  claim every i in 0..@running.size {
-    every j in 0..i { @running[j] < @running[i] }
+  claim @running.is_valid()
+  claim every step: Number {
+    if @running.has(step) { step < @next }
   }
 
   // A stage can't take back its progress, or return to a step that it finished or gave up.
@@ -24,7 +26,7 @@ pub type Progress {
 pub spec fn Progress.is_open(self, step: Int) -> Bool { @next <= step < @end or @is_running(step) }
 
 pub spec fn Progress.is_running(self, step: Int) -> Bool {
-  any each in @running { each == step }
+  0 <= step <= endless and @running.has(step)
 }
 
 pub spec fn Progress.has_started(self, before: Progress, step: Int) -> Bool {
@@ -45,7 +47,7 @@ pub spec fn Progress.has_range(self, before: Progress, next: Int, end: Int) -> B
 }
 
 pub fn Progress.new(first: Number, end: Number) -> Progress {
-  Progress { next: first, end, running: Deque() }
+  Progress { next: first, end, running: SortedMap.new() }
 }
 
 // Gives up the unstarted steps before `step` and returns them, or returns none if that's a step
@@ -72,7 +74,7 @@ pub fn Progress.start(edit self, step: Number) -> Span {
   require @next <= step < @end
   claim @has_started(old self, step)
 
-  @running.push_back(step)
+  _ = @running.put(step, ())
   Span { start: replace(edit @next, step + 1), end: step }
 }
 
@@ -82,13 +84,8 @@ pub fn Progress.finish(edit self, step: Number) -> Bool {
   claim result or identical(self, old self)
   claim @has_finished(old self, step)
 
-  at = @count_running_before(step)
-  if @running.get(at) != step { return false }
-  @running.remove(at)
-  prove every i in 0..@running.size {
-    @running[i] == (old @running)[if i < at { i } else { i + 1 }]
-  }
-
+  if not @running.has(step) { return false }
+  _ = @running.remove(step)
   true
 }
 
@@ -96,9 +93,11 @@ pub fn Progress.finish(edit self, step: Number) -> Bool {
 pub fn Progress.next_running(self, from: Number) -> Number {
   claim result >= from
   claim result == endless or @is_running(result)
-  claim every step in @running { step < from or step >= result }
+  claim every step in from..result { not @is_running(step) }
 
-  @running.get(@count_running_before(from)) else endless
+  // Most calls find none running, and this saves them making an iterator.
+  if @running.is_empty() { return endless }
+  @running.iter().at_least(from).next()?.key else endless
 }
 
 // Returns the first step at or after `from` that's running or may yet start, or else `endless`.
@@ -113,11 +112,4 @@ pub fn Progress.next_open(self, from: Number) -> Number {
 // Returns those of `steps` that may yet start.
 pub fn Progress.unstarted_in(self, steps: Span) -> Span {
   Span { start: max(steps.start, @next), end: min(steps.end, @end) }
-}
-
-fn Progress.count_running_before(self, step: Number) -> Int {
-  claim 0 <= result <= @running.size
-  claim every i in 0..@running.size { (i < result) == (@running[i] < step) }
-
-  @running.size.partition_point(i => @running[i] < step)
 }

@@ -6,7 +6,9 @@ spec fn Needs.follows(self, before: Needs) -> Bool {
   @has_graph_of(before) and every stage, node in @nodes {
     node.progress.next >= before.nodes[stage].progress.next
       and node.progress.end <= before.nodes[stage].progress.end
-      and every step in node.progress.running { before.is_live(stage, step) }
+      and every step in 0..endless {
+        if node.progress.is_running(step) { before.is_live(stage, step) }
+      }
   }
 }
 
