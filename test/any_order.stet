@@ -1,5 +1,5 @@
-// Starts all of a night's steps, as a program does to share them out among workers, and then ends
-// them out of order. That must take about as long as ending them in order does.
+// Ends or gives up a night's steps out of order, as workers do that share a film out among them.
+// That must take about as long as ending them in order does, however wide their windows are.
 import framegc { Collector, Graph, Input, Pattern, Stage }
 import random { Rng }
 
@@ -12,8 +12,8 @@ const allowed_slowdown = 30
 data TooSlow { name: Text, steps_done: Int, limit: Duration }
 data WrongFrames { name: Text, freed: Int }
 
-// Scans and denoises the steps in this order, with a collection after each, and returns the time
-// that it took.
+// Starts every step, and then scans and denoises them in this order, with a collection after each.
+// It returns the time that it took.
 fn run(name: Str, pattern: Pattern, order: [Int], limit: Duration) -> Duration {
   var graph = Graph.new()
   scan = graph.add(Stage { name: "scan", work: :on_demand, end: night })
@@ -28,9 +28,7 @@ fn run(name: Str, pattern: Pattern, order: [Int], limit: Duration) -> Duration {
       frames.deliver(stage, step, step, 1)
       freed += frames.collect().freed.size
       steps_done += 1
-      if steps_done % 1024 == 0 and Clock.monotonic() - start > limit {
-        fail TooSlow { name, steps_done, limit }
-      }
+      check_time(name, start, steps_done, limit)
     }
   }
 
@@ -38,6 +36,38 @@ fn run(name: Str, pattern: Pattern, order: [Int], limit: Duration) -> Duration {
   elapsed = Clock.monotonic() - start
   Console.print("{name}: {steps_done} steps of {elapsed.micros() * 1000 / steps_done} ns")
   elapsed
+}
+
+// Cuts the thumbnails short by one at a time. Denoise hasn't started, and only one in 24 of its
+// steps is wanted, so each cut has to find which of its input the earlier ones still need.
+fn cut_from_the_end(pattern: Pattern, limit: Duration) {
+  name = "cut from the end"
+  var graph = Graph.new()
+  scan = graph.add(Stage { name: "scan", work: :on_demand, end: night })
+  wide = Input { source: scan, pattern }
+  denoise = graph.add(Stage { name: "denoise", work: :on_demand, inputs: [wide] })
+  sparse = Input { source: denoise, pattern: Pattern { stride: 24 } }
+  count = night / 24
+  thumbnails =
+    graph.add(Stage { name: "thumbnails", work: :every_step, inputs: [sparse], end: count })
+
+  start = Clock.monotonic()
+  var frames = Collector<Int>.new(graph), freed = 0
+  while frames.start(scan) is :started(step) { frames.deliver(scan, step, step, 1) }
+  for end in reverse 0..count {
+    frames.end_at(thumbnails, end)
+    freed += frames.collect().freed.size
+    check_time(name, start, count - end, limit)
+  }
+
+  if freed != night { fail WrongFrames { name, freed } }
+  Console.print("{name}: {(Clock.monotonic() - start).ms()} ms")
+}
+
+fn check_time(name: Str, start: MonotonicTime, steps_done: Int, limit: Duration) {
+  if steps_done % 256 == 0 and Clock.monotonic() - start > limit {
+    fail TooSlow { name, steps_done, limit }
+  }
 }
 
 // Cuts the film into reels, which are shuffled, and each run forward or backward. A few workers or
@@ -67,6 +97,10 @@ fn main() {
 
   eight_reels = List.filled_by(night, i => i % 8 * (night / 8) + i / 8)
   _ = run("eight workers with a reel each", nearby, eight_reels, limit)
+
+  wide = Pattern { before: 50_000, after: 50_000 }
+  _ = run("a wide window, last step first", wide, List.filled_by(night, i => night - 1 - i), limit)
+  cut_from_the_end(wide, limit)
 
   var rng = random.new(1)
   for reel_count in [2, 5, 100, 10_000, night] {
