@@ -270,6 +270,37 @@ pub fn Needs.next_frame_for(self, reader: Reader, from: Number) -> Number {
   @find_frame_for(reader, from, edit answers)
 }
 
+// Returns the span of some steps' windows, without the frames that the reader's other live steps
+// could ask for. So moving a wide window along by one leaves just one frame.
+pub fn Needs.unshared_frames(self, reader: Reader, steps: Span) -> Span {
+  require reader.stage < @nodes.size, not steps.is_empty()
+
+  // It's enough for a collection to look at these.
+  claim every step in steps.start..steps.end {
+    every frame in 0..endless {
+      if reader.pattern.covers(step, frame) {
+        result.start <= frame < result.end or @could_ask(reader, frame)
+      }
+    }
+  }
+
+  // And it doesn't have to look at a frame again for each step whose window has it.
+  claim every step in 0..endless {
+    if @is_live(reader.stage, step) and not steps.start <= step < steps.end {
+      every frame in result.start..result.end { not reader.pattern.covers(step, frame) }
+    }
+  }
+
+  pattern = reader.pattern
+  var end = pattern.window(steps.end - 1).end
+  if pattern.overlaps() {
+    next = @next_live_step(reader.stage, steps.end)
+    if next < endless { end = min(end, pattern.window(next).start) }
+  }
+
+  Span { start: pattern.window(steps.start).start, end }
+}
+
 // Returns a frame that a step has to wait for, if there is one.
 pub fn Needs.missing_input(self, stage: Size, step: Number) -> (StageId, Number)? {
   require stage < @nodes.size

@@ -3,7 +3,7 @@
 part proofs/suspects
 
 import ./graph { Input }
-import ./needs { Needs }
+import ./needs { Needs, Reader }
 import ./pattern { Number, Span, endless, includes }
 
 pub type Suspects { pub readonly spans: List<List<Span>>, queue: Heap<Size> }
@@ -81,17 +81,8 @@ pub fn Suspects.add_input(edit self, needs: Needs, stage: Size, steps: Span) {
       }
     }
 
-    pattern = input.pattern
-    var end = pattern.window(steps.end - 1).end
-
-    // What the next live step shares with these is left until that step ends. So moving a wide
-    // window along by one adds just one frame.
-    if pattern.overlaps() {
-      next = needs.next_live_step(stage, steps.end)
-      if next < endless { end = min(end, pattern.window(next).start) }
-    }
-
-    @add(input.source.index, Span { start: pattern.window(steps.start).start, end })
+    reader = Reader { stage, pattern: input.pattern }
+    @add(input.source.index, needs.unshared_frames(reader, steps))
   }
 }
 
