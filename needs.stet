@@ -292,13 +292,15 @@ pub fn Needs.unshared_frames(self, reader: Reader, steps: Span) -> Span {
   }
 
   pattern = reader.pattern
-  var end = pattern.window(steps.end - 1).end
+  var start = pattern.window(steps.start).start, end = pattern.window(steps.end - 1).end
   if pattern.overlaps() {
+    earlier = Span { start: pattern.first_step_reaching(start), end: steps.start }
+    if @last_live_step(reader.stage, earlier) is some(last) { start = pattern.window(last).end }
     next = @next_live_step(reader.stage, steps.end)
     if next < endless { end = min(end, pattern.window(next).start) }
   }
 
-  Span { start: pattern.window(steps.start).start, end }
+  Span { start, end }
 }
 
 // Returns a frame that a step has to wait for, if there is one.
@@ -345,6 +347,31 @@ internal fn Needs.find_holders(self, source: Size, frame: Number, edit holders: 
       holders.push(reader.stage)
     }
   }
+}
+
+fn Needs.last_live_step(self, stage: Size, steps: Span) -> Number? {
+  require stage < @nodes.size
+  claim if result is some(last) { steps.start <= last < steps.end and @is_live(stage, last) }
+  claim every step in steps.start..steps.end {
+    if @is_live(stage, step) { result is some(last) and step <= last }
+  }
+
+  // Where steps end in order, one search settles it.
+  var latest = @next_live_step(stage, steps.start), end = steps.end
+  if latest >= end { return none }
+
+  // A search only looks forward, so this halves the range that could have a later one.
+  while end - latest > 1 {
+    decreases end - latest
+    invariant steps.start <= latest < end <= steps.end and @is_live(stage, latest)
+    invariant every step in end..steps.end { not @is_live(stage, step) }
+
+    middle = latest + (end - latest) / 2
+    found = @next_live_step(stage, middle)
+    if found < end { latest = found } else { end = middle }
+  }
+
+  latest
 }
 
 fn Needs.find_wanted_step(self, stage: Size, from: Number, edit answers: Answers) -> Number {
