@@ -95,7 +95,8 @@ These hold for every graph, every frame number and every order of calls.
   needs that pass through on-demand stages. No call changes a stage's inputs, `work` or name.
 - **Progress only moves forward.** `advance` and `end_at` fail exactly when asked to take it back.
   `finish` and `deliver` succeed exactly when the step is running and the bytes fit. A call changes
-  only its own stage's progress, as the table above says, and one that's refused changes nothing.
+  only its own stage's progress, as the table above says. One that's refused gives a true reason,
+  and changes nothing in the collector.
 - **The answers are exact.** `next_step` and `start` choose the first wanted step, and `start` waits
   just when some of that step's input is still to come. `get` gives a frame, none or a refusal as
   the table says.
@@ -126,7 +127,6 @@ the wrong graph whose position exists in this one isn't noticed, and is taken fo
 - That the claims' idea of "could ask" is the intended one. Random calls are compared with a
   brute-force model that shares no code with them, on graphs of up to twelve stages, windows of up
   to 21 frames, and numbers near 0, 2^32, 2^60 and `endless`.
-- Which refusal `deliver`, `finish`, `advance` and `end_at` give, and which frame `start` names when
-  it's waiting for several.
+- Which frame `start` names when it's waiting for several.
 - That workers can share a collector through a port.
 - That a program with a frame type of its own can be released, without redoing these proofs.

@@ -223,8 +223,13 @@ pub fn Collector.get(self, stage: StageId, source: StageId, number: Int) -> read
 pub fn Collector.deliver(edit self, stage: StageId, step: Number, take frame: T, bytes: Size)
     fails Refusal {
   spec before = (old self).progress(stage)
+  spec fits = old @held_bytes + bytes <= Int.max_value()
 
-  claim succeeds == (before.is_running(step) and old @held_bytes + bytes <= Int.max_value())
+  claim succeeds == (before.is_running(step) and fits)
+  claim succeeds
+    or (fails :not_running and not before.is_running(step))
+    or (fails :too_many_bytes and not fits)
+
   claim if fails { identical(self, old self) }
   claim if succeeds { @progress(stage).has_finished(before, step) }
   claim @needs.changes_only(old @needs, stage.index)
@@ -254,7 +259,7 @@ pub fn Collector.deliver(edit self, stage: StageId, step: Number, take frame: T,
 pub fn Collector.finish(edit self, stage: StageId, step: Number) fails Refusal {
   spec before = (old self).progress(stage)
 
-  claim succeeds == before.is_running(step)
+  claim if before.is_running(step) { succeeds } else { fails :not_running }
   claim if fails { identical(self, old self) }
   claim if succeeds { @progress(stage).has_finished(before, step) }
   claim @needs.changes_only(old @needs, stage.index)
@@ -270,7 +275,7 @@ pub fn Collector.finish(edit self, stage: StageId, step: Number) fails Refusal {
 pub fn Collector.advance(edit self, stage: StageId, step: Number) fails Refusal {
   spec before = (old self).progress(stage)
 
-  claim fails == (step < before.next)
+  claim if step < before.next { fails :takes_back_progress } else { succeeds }
   claim if fails { identical(self, old self) }
   claim if succeeds { @progress(stage).has_range(before, step, before.end) }
   claim @needs.changes_only(old @needs, stage.index)
@@ -285,7 +290,7 @@ pub fn Collector.advance(edit self, stage: StageId, step: Number) fails Refusal 
 pub fn Collector.end_at(edit self, stage: StageId, end: Number) fails Refusal {
   spec before = (old self).progress(stage)
 
-  claim fails == (end > before.end)
+  claim if end > before.end { fails :takes_back_progress } else { succeeds }
   claim if fails { identical(self, old self) }
   claim if succeeds { @progress(stage).has_range(before, before.next, end) }
   claim @needs.changes_only(old @needs, stage.index)
