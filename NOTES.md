@@ -12,6 +12,15 @@ SPEC.md is a brief, so these are decisions that the owner may want to change.
 - **May the graph change, or have a loop?** No. A new reader could ask for a frame that's already
   gone, so the graph is fixed when the collector is made. A filter that feeds on its own last output
   has to keep that frame itself.
+- **Should an id from another graph be caught?** It's only caught if it's past the last stage.
+  Otherwise it moves the wrong stage, which can lose frames. To catch it, each graph would need an
+  identity: a random one, which users would have to grant a port for, or a name that they choose.
+- **Should a refused `deliver` hand its frame back?** It drops it, so a `unique` buffer with no
+  `cleanup` never returns to its pool. Handing it back would make `deliver` return a result that
+  every caller has to match, in place of a failure.
+- **Must it be cheap to `advance` an on-demand stage that nobody reads, a step at a time?** It costs
+  time for the stage's whole window (README.md, Speed). To avoid that, the collector would have to
+  remember which unstarted steps it has already found unwanted.
 
 ## Rules that must always hold
 1. A frame is never freed while any stage could still ask for it under its declared pattern.
@@ -20,7 +29,7 @@ SPEC.md is a brief, so these are decisions that the owner may want to change.
 4. A stalled stage holds only the frames that its pattern covers.
 5. Work is canceled exactly when no stage could ask for its result, however far downstream that is.
 6. The stage that's named as holding the most memory does hold the most.
-7. A call that's refused changes nothing.
+7. A call that's refused changes nothing in the collector.
 
 ## Other rules
 - Starting a step is progress: after step 7 starts, `advance` to 7 is refused.

@@ -57,7 +57,7 @@ input does, so give each `:every_step` stage an `end`, or call `end_at` when you
 | `start(stage)` | Starts the next wanted step, or says which frame it's `:waiting` for, or that the stage is `:done`. Several steps may run at once, and end in any order. |
 | `next_step(stage)` | Says which step that would be. |
 | `get(stage, source, number)` | Lends a frame, or returns none if it will never exist. It fails if the frame is outside what the stage could still ask for, or is yet to come. |
-| `deliver(stage, step, frame, bytes)` | Ends a step and stores its frame. |
+| `deliver(stage, step, frame, bytes)` | Ends a step and stores its frame. If it's refused, the frame is dropped. |
 | `finish(stage, step)` | Ends a step with no frame. |
 | `advance(stage, step)` | Gives up the unstarted steps before this one. It fails if that's a step back. |
 | `end_at(stage, end)` | Gives up the unstarted steps from this one on. It fails if that would add steps. |
@@ -68,11 +68,21 @@ input does, so give each `:every_step` stage an `end`, or call `end_at` when you
 To share a collector between workers, put it behind a port, as tests/workers.tests does.
 
 ## Speed
-Starting a step, delivering its frame and collecting take about 0.1 µs together, over twelve hours
-of film. That's 0.2 µs with a million frames held behind a stalled stage, and doesn't grow with a
-window or a stride. It does grow with the graph: 3 µs with 1,000 readers of one stream, and 30 µs
-with 1,000 on-demand stages in a row. (100,000 in a row work, and a million overflow the stack.)
-`holdings` and `top_holder` look at every frame in memory. test/overnight.stet prints these times.
+Starting a step, delivering its frame and collecting take 0.1 to 0.2 µs together, over twelve hours
+of film. That's under 0.3 µs with a million frames held behind a stalled stage, and doesn't grow
+with a window or a stride. It does grow with the graph: 4 µs with 1,000 readers of one stream, and
+30 to 70 µs with 1,000 on-demand stages in a row. (100,000 in a row work, and a million overflow the
+stack.) `holdings` and `top_holder` look at every frame in memory. test/overnight.stet prints these
+times.
+
+You can start all of a film's steps and share them out among workers. With a million running, a step
+takes 0.5 µs if eight workers each have a reel, and about 2 µs if they end in random order. Going
+backward with a window of 100,001 takes 1 µs. test/any_order.stet prints these times.
+
+One call does cost more with a wider window. If you `advance` an on-demand stage past steps that
+nobody wants, the next collection looks at each frame in memory that those steps cover and its
+wanted ones don't. With a window of 10,001 that took 0.4 ms each time. `start` passes over such
+steps by itself, and `end_at(stage, 0)` retires a stage for good.
 
 At worst, one search doubles in time and memory with each on-demand stage. That takes a row of them
 which each read the one before at offsets that are far apart, such as 0 and 2^k for stage k. With 20
@@ -115,18 +125,20 @@ ask". proofs/suspects.stet explains why a collection can look at so few frames a
 - They don't limit the depth of a search, so a long enough row of on-demand stages overflows the
   stack.
 - The only guards that aren't proved are those five recursive calls, and the count of a stage's
-  frames in `holdings`, which would overflow at 2^63. `stet add` also reports two loops and the two
+  frames in `holdings`, which would overflow at 2^63. `stet add` also reports three loops, and two
   calls of `panic` in stream.stet. `stet prove` shows that those end and can't be reached.
 - They take the `bytes` that you give `deliver` on trust.
 
 ## What's checked at run time
 A number outside its type's range panics, and so does a `StageId` past the last stage. An id from
-the wrong graph whose position exists in this one isn't noticed, and is taken for that stage.
+the wrong graph whose position exists in this one isn't noticed, and is taken for that stage. So
+`advance` with such an id can free frames that the real stage was going to read.
 
 ## What's only tested
 - That the claims' idea of "could ask" is the intended one. Random calls are compared with a
   brute-force model that shares no code with them, on graphs of up to twelve stages, windows of up
   to 21 frames, and numbers near 0, 2^32, 2^60 and `endless`.
 - Which frame `start` names when it's waiting for several.
+- That a `StageId` from the right graph is accepted, and doesn't panic.
 - That workers can share a collector through a port.
 - That a program with a frame type of its own can be released, without redoing these proofs.
