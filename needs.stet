@@ -364,6 +364,8 @@ fn Needs.last_live_step(self, stage: Size, steps: Span) -> Number? {
   while end - latest > 1 {
     decreases end - latest
     invariant steps.start <= latest < end <= steps.end and @is_live(stage, latest)
+
+    // What's been cut off has no live step.
     invariant every step in end..steps.end { not @is_live(stage, step) }
 
     middle = latest + (end - latest) / 2

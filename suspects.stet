@@ -73,8 +73,6 @@ pub fn Suspects.add_input(edit self, needs: Needs, stage: Size, steps: Span) {
 
   if steps.is_empty() { return }
   for at, input in needs.nodes[stage].inputs {
-    invariant @has_all(old self)
-    invariant if (old self).has_none_from(stage) { @has_none_from(stage) }
     invariant every i in 0..at {
       every step in steps.start..steps.end {
         @has_window(needs, needs.nodes[stage].inputs[i], step)
