@@ -1,4 +1,4 @@
-// A small pipeline that the other tests share. A frame is just its own number.
+// Small pipelines that the other tests share. A frame is just its own number.
 import framegc { Collector, Graph, Input, Pattern, Stage, StageId }
 
 // Denoise reads one frame on each side, and thumbnails read every fourth frame of denoise.
@@ -13,6 +13,18 @@ pub fn Lab.new() -> Lab {
   thumbnails = graph.add(Stage { name: "thumbnails", work: :every_step, inputs: [sparse], end: 3 })
   Lab { frames: Collector.new(graph), scan, denoise, thumbnails }
 }
+
+// A stage on demand, and another that reads each of its frames in turn.
+pub data Pipe { graph: Graph, source: StageId, sink: StageId }
+
+pub fn Pipe.new(source_name: Str, sink_name: Str, end: Int = 10) -> Pipe {
+  var graph = Graph.new()
+  source = graph.add(Stage { name: source_name, work: :on_demand, end })
+  sink = graph.add(Stage { name: sink_name, work: :every_step, inputs: [Input { source }], end })
+  Pipe { graph, source, sink }
+}
+
+pub fn Pipe.picture(end: Int = 10) -> Pipe { Pipe.new("scan", "archive", end) }
 
 // Does at most `count` of a stage's steps, and returns them.
 pub fn run(
