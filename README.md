@@ -19,7 +19,7 @@ fn main() {
 
   // Only frames 0, 24 and 48 are scanned.
   while frames.start(scan) is :started(number) {
-    frames.deliver(scan, number, "the pixels of frame {number}", bytes: 50_000_000)
+    frames.deliver(scan, number, "the pixels of frame {number}", bytes: 50_000_000).or_fail()
   }
 
   if frames.top_holder() is some(top) { Console.print("{top.name} holds {top.frames} frames") }

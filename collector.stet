@@ -30,6 +30,20 @@ Refusal is Shown {
   }
 }
 
+// What became of the frame that was given to `deliver`. It's a result and not a failure, so that a
+// frame can't be carried off to some distant `catch` and dropped there.
+pub type Delivery<T: Owned> = stored | refused(Refusal, T)
+
+// Turns a refusal into a failure and drops its frame, for a caller that doesn't want it back.
+pub fn Delivery.or_fail(take self) fails Refusal {
+  claim match old self {
+    :stored => succeeds
+    :refused(reason, _) => fails failure and failure == reason
+  }
+
+  if self is :refused(reason, _) { fail reason }
+}
+
 pub data Collection<T: Owned> {
   freed: List<Freed<T>>,
 
@@ -220,24 +234,33 @@ pub fn Collector.get(self, stage: StageId, source: StageId, number: Int) -> read
 
 // Ends a running step, and stores the frame that it made. `bytes` is the memory that the frame
 // takes.
-pub fn Collector.deliver(edit self, stage: StageId, step: Number, take frame: T, bytes: Size)
-    fails Refusal {
+pub fn Collector.deliver(
+  edit self,
+  stage: StageId,
+  step: Number,
+  take frame: T,
+  bytes: Size,
+) -> Delivery<T> fails Refusal {
   spec before = (old self).progress(stage)
   spec fits = old @held_bytes + bytes <= Int.max_value()
 
-  claim succeeds == (before.is_running(step) and fits)
-  claim succeeds
-    or (fails :not_running and not before.is_running(step))
-    or (fails :too_many_bytes and not fits)
-
-  claim if fails { identical(self, old self) }
-  claim if succeeds { @progress(stage).has_finished(before, step) }
-  claim @needs.changes_only(old @needs, stage.index)
-  claim if succeeds {
-    @holds_frame(stage.index, step, old frame)
+  // The frame is either stored or handed back as it was, and never both or neither.
+  claim succeeds and match result {
+    :stored => @holds_frame(stage.index, step, old frame)
       and @streams[stage.index].frames.get(step)?.bytes == bytes
+      and @progress(stage).has_finished(before, step)
+    :refused(_, returned) => identical(returned, old frame) and identical(self, old self)
   }
 
+  claim if succeeds {
+    match result {
+      :stored => fits and before.is_running(step)
+      :refused(:too_many_bytes, _) => not fits
+      :refused(reason, _) => reason is :not_running and fits and not before.is_running(step)
+    }
+  }
+
+  claim @needs.changes_only(old @needs, stage.index)
   claim every source, stream in @streams {
     every number: Number {
       (source == stage.index and number == step)
@@ -253,6 +276,7 @@ pub fn Collector.deliver(edit self, stage: StageId, step: Number, take frame: T,
   spec earlier = @suspects
   @suspects.add(stage.index, Span.only(step))
   proof watch_is_kept(@suspects, @needs, earlier, @needs)
+  :stored
 }
 
 // Ends a running step that makes no frame, or that was abandoned.

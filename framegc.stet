@@ -26,6 +26,7 @@ pub type Collector<T: Owned> = collector.Collector<T>
 pub type FrameId = stream.FrameId
 pub type Start = collector.Start
 pub type Refusal = collector.Refusal
+pub type Delivery<T: Owned> = collector.Delivery<T>
 pub type Freed<T: Owned> = stream.Freed<T>
 pub type Collection<T: Owned> = collector.Collection<T>
 pub type Holding = collector.Holding

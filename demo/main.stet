@@ -41,7 +41,7 @@ fn Lab.run(edit self, count: Int) {
     @scan_frame()
     if @frames.start(@archive) is :started(step) { @frames.finish(@archive, step) }
     if @frames.start(@denoise) is :started(step) {
-      @frames.deliver(@denoise, step, @average_around(step), frame_bytes)
+      @frames.deliver(@denoise, step, @average_around(step), frame_bytes).or_fail()
     }
 
     _ = @frames.collect()  // Dropping the collection drops its frames.
@@ -50,7 +50,7 @@ fn Lab.run(edit self, count: Int) {
 
 fn Lab.scan_frame(edit self) {
   :started(step) = @frames.start(@scan) else return
-  @frames.deliver(@scan, step, Frame { brightness: 100 + step * step % 7 }, frame_bytes)
+  @frames.deliver(@scan, step, Frame { brightness: 100 + step * step % 7 }, frame_bytes).or_fail()
 }
 
 fn Lab.average_around(self, step: Int) -> Frame {

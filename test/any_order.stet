@@ -25,7 +25,7 @@ fn run(name: Str, pattern: Pattern, order: [Int], limit: Duration) -> Duration {
   for stage in [scan, denoise] {
     while frames.start(stage) is :started(_) {}
     for step in order {
-      frames.deliver(stage, step, step, 1)
+      frames.deliver(stage, step, step, 1).or_fail()
       freed += frames.collect().freed.size
       steps_done += 1
       check_time(name, start, steps_done, limit)
@@ -53,7 +53,7 @@ fn cut_from_the_end(pattern: Pattern, limit: Duration) {
 
   start = Clock.monotonic()
   var frames = Collector<Int>.new(graph), freed = 0
-  while frames.start(scan) is :started(step) { frames.deliver(scan, step, step, 1) }
+  while frames.start(scan) is :started(step) { frames.deliver(scan, step, step, 1).or_fail() }
   for end in reverse 0..count {
     frames.end_at(thumbnails, end)
     freed += frames.collect().freed.size

@@ -30,7 +30,7 @@ fn run(edit frames: Collector<Int>, stages: [StageId], edit outcome: Outcome) {
     before = outcome.steps
     for stage in stages {
       :started(step) = frames.start(stage) else continue
-      frames.deliver(stage, step, step, 1)
+      frames.deliver(stage, step, step, 1).or_fail()
       _ = frames.collect()
       outcome.steps += 1
       outcome.peak_frames = max(outcome.peak_frames, frames.held_bytes)

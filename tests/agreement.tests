@@ -163,9 +163,9 @@ fn Pair.finish(edit self, index: Size, step: Int, bytes: Int?) {
   id = @ids[index]
   if not @model.stages[index].running.swap_remove(step) {
     expect @real.finish(id, step) fails :not_running
-    expect @real.deliver(id, step, (index, step), 1) fails :not_running
+    expect @real.deliver(id, step, (index, step), 1) == :refused(:not_running, (index, step))
   } else if bytes is some(size) {
-    @real.deliver(id, step, (index, step), size)
+    @real.deliver(id, step, (index, step), size).or_fail()
     @model.stages[index].held[step] = size
   } else {
     @real.finish(id, step)

@@ -19,8 +19,8 @@ test "a refused delivery cleans nothing up" with Recycler = Bin {} {
   picture = Pipe.picture()
   var frames = Collector<Recycled>.new(picture.graph)
   expect frames.start(picture.source) == :started(0)
-  frames.deliver(picture.source, 0, Recycled { number: 3 }, 50)
-  frames.deliver(picture.source, 0, Recycled { number: 4 }, 50) catch _refusal {
+  frames.deliver(picture.source, 0, Recycled { number: 3 }, 50).or_fail()
+  frames.deliver(picture.source, 0, Recycled { number: 4 }, 50).or_fail() catch _refusal {
     expect Recycler.numbers == []
   }
 }

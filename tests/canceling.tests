@@ -27,7 +27,7 @@ test "a frame that's delivered after its step was canceled is freed by the next 
   expect lab.frames.start(lab.scan) == :started(0)
   lab.frames.end_at(lab.thumbnails, 0)
   expect lab.frames.collect().canceled.size == 1
-  lab.frames.deliver(lab.scan, 0, 0, 100)
+  lab.frames.deliver(lab.scan, 0, 0, 100).or_fail()
   expect collect_from(edit lab.frames, lab.scan) == [0] and lab.frames.held_bytes == 0
 }
 

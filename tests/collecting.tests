@@ -7,7 +7,7 @@ test "a frame is freed once the last step that could ask for it has ended" {
   _ = run(edit lab.frames, lab.scan, 99)
   expect lab.frames.start(lab.denoise) == :started(0)
   expect lab.frames.collect().freed.is_empty()
-  lab.frames.deliver(lab.denoise, 0, 0, 100)
+  lab.frames.deliver(lab.denoise, 0, 0, 100).or_fail()
   expect collect_from(edit lab.frames, lab.scan) == [0, 1]
   expect lab.frames.collect().freed.is_empty() and lab.frames.held_bytes == 700
 }
@@ -54,7 +54,7 @@ test "a frame that can't be copied is lent, and then handed back" {
   reader = graph.add(Stage { name: "copy", work: :every_step, inputs: [Input { source }] })
   var frames = Collector<Buffer>.new(graph)
   expect frames.start(source) == :started(0)
-  frames.deliver(source, 0, Buffer { slot: 9 }, 100)
+  frames.deliver(source, 0, Buffer { slot: 9 }, 100).or_fail()
   expect frames.get(reader, source, 0)?.slot == 9
   frames.advance(reader, 1)
   expect frames.collect().freed.map(freed => (freed.number, freed.frame.slot)) == [(0, 9)]

@@ -35,7 +35,7 @@ pub fn run(
 ) -> List<Int> {
   var steps = List<Int>()
   while steps.size < count and frames.start(stage) is :started(step) {
-    frames.deliver(stage, step, step, bytes)
+    frames.deliver(stage, step, step, bytes).or_fail()
     steps.push(step)
   }
 

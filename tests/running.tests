@@ -18,7 +18,7 @@ test "a step waits for its whole window, even if it's delivered out of order" {
   expect run(edit lab.frames, lab.scan, 1) == [1]
   expect lab.frames.start(lab.denoise) == :waiting(FrameId { stage: lab.scan, number: 0 })
   expect lab.frames.get(lab.denoise, lab.scan, 0) fails :not_ready
-  lab.frames.deliver(lab.scan, 0, 0, 100)
+  lab.frames.deliver(lab.scan, 0, 0, 100).or_fail()
   expect lab.frames.start(lab.denoise) == :started(0)
 }
 
@@ -51,9 +51,9 @@ test "a stage can't take back its progress" {
 
 test "only a running step can deliver, and only once" {
   var lab = Lab.new()
-  expect lab.frames.deliver(lab.scan, 0, 77, 100) fails :not_running
+  expect lab.frames.deliver(lab.scan, 0, 77, 100) == :refused(:not_running, 77)
   _ = run(edit lab.frames, lab.scan, 1)
-  expect lab.frames.deliver(lab.scan, 0, 77, 100) fails :not_running
+  expect lab.frames.deliver(lab.scan, 0, 77, 100) == :refused(:not_running, 77)
   expect lab.frames.get(lab.denoise, lab.scan, 0) == 0 and lab.frames.held_bytes == 100
 }
 
@@ -62,7 +62,7 @@ test "a size that would overflow the total is refused, and its step goes on runn
   scan = graph.add(Stage { name: "scan", work: :every_step })
   var frames = Collector<Int>.new(graph)
   expect run(edit frames, scan, 128, bytes: 1 << 56) fails :too_many_bytes
-  frames.deliver(scan, 127, 127, 5)
+  frames.deliver(scan, 127, 127, 5).or_fail()
   expect frames.held_bytes == 127 * (1 << 56) + 5
 }
 
@@ -85,7 +85,7 @@ test "every call panics on a stage that's past the last one" {
       :next_step => _ = frames.next_step(stage)
       :start => _ = frames.start(stage)
       :get => _ = frames.get(stage, stage, -1) catch _ { return }
-      :deliver => frames.deliver(stage, 0, 0, 1) catch _ {}
+      :deliver => frames.deliver(stage, 0, 0, 1).or_fail() catch _ {}
       :finish => frames.finish(stage, 0) catch _ {}
       :advance => frames.advance(stage, 0) catch _ {}
       :end_at => frames.end_at(stage, 0) catch _ {}

@@ -24,7 +24,7 @@ fn Shop.read_window(self, stage: StageId, step: Int) -> List<Int> {
 }
 
 fn Shop.deliver(edit self, stage: StageId, step: Int) {
-  @lab.frames.deliver(stage, step, step, 100) catch refusal { panic("{refusal}") }
+  @lab.frames.deliver(stage, step, step, 100).or_fail() catch refusal { panic("{refusal}") }
   _ = @lab.frames.collect()
 }
 
