@@ -15,9 +15,6 @@ SPEC.md is a brief, so these are decisions that the owner may want to change.
 - **Should an id from another graph be caught?** It's only caught if it's past the last stage.
   Otherwise it moves the wrong stage, which can lose frames. To catch it, each graph would need an
   identity: a random one, which users would have to grant a port for, or a name that they choose.
-- **Should a refused `deliver` hand its frame back?** It drops it, so a `unique` buffer with no
-  `cleanup` never returns to its pool. Handing it back would make `deliver` return a result that
-  every caller has to match, in place of a failure.
 - **Must it be cheap to `advance` an on-demand stage that nobody reads, a step at a time?** It costs
   time for the stage's whole window (README.md, Speed). To avoid that, the collector would have to
   remember which unstarted steps it has already found unwanted.
@@ -29,7 +26,9 @@ SPEC.md is a brief, so these are decisions that the owner may want to change.
 4. A stalled stage holds only the frames that its pattern covers.
 5. Work is canceled exactly when no stage could ask for its result, however far downstream that is.
 6. The stage that's named as holding the most memory does hold the most.
-7. A call that's refused changes nothing in the collector.
+7. A call that's refused changes nothing, and that includes the frame that the caller gave it.
+8. A frame given to a delivery is either stored, or handed straight back as it was. It's never both,
+   and never neither.
 
 ## Other rules
 - Starting a step is progress: after step 7 starts, `advance` to 7 is refused.
@@ -41,5 +40,6 @@ SPEC.md is a brief, so these are decisions that the owner may want to change.
 - A stage may `get` what its unstarted steps cover, so a simple reader needs only `get` and `advance`.
 - A canceled step may still deliver. The next collection frees its frame.
 - A frame that's waiting for the next collection counts in `held_bytes`, but against no stage.
-- A delivery is refused if it would take `held_bytes` past the largest Int.
+- A delivery is refused if it would take `held_bytes` past the largest Int. That's the reason that
+  it gives even if its step isn't running either.
 - Names needn't be unique, since a stage is known by its id.

@@ -57,13 +57,18 @@ input does, so give each `:every_step` stage an `end`, or call `end_at` when you
 | `start(stage)` | Starts the next wanted step, or says which frame it's `:waiting` for, or that the stage is `:done`. Several steps may run at once, and end in any order. |
 | `next_step(stage)` | Says which step that would be. |
 | `get(stage, source, number)` | Lends a frame, or returns none if it will never exist. It fails if the frame is outside what the stage could still ask for, or is yet to come. |
-| `deliver(stage, step, frame, bytes)` | Ends a step and stores its frame. If it's refused, the frame is dropped. |
+| `deliver(stage, step, frame, bytes)` | Ends a step, and returns `:stored`. If the step isn't running or the bytes don't fit, it returns `:refused(reason, frame)`, with your frame as it was. |
 | `finish(stage, step)` | Ends a step with no frame. |
 | `advance(stage, step)` | Gives up the unstarted steps before this one. It fails if that's a step back. |
 | `end_at(stage, end)` | Gives up the unstarted steps from this one on. It fails if that would add steps. |
 | `collect()` | Hands back the `freed` frames, to drop or reuse, and lists the running steps that are `canceled`. Stop those, and `finish` them to release their input. |
 | `top_holder()`, `holdings()` | Names the stage that holds the most bytes, or ranks them all. |
 | `held_bytes` | The size of all the frames in memory. Use it to hold back a fast source. |
+
+The compiler won't let you ignore what `deliver` returns. `.or_fail()` drops a refused frame and
+fails with the reason, as the example does. If your frames come from a pool, take the frame back:
+
+    if frames.deliver(scan, step, buffer, bytes) is :refused(_, unused) { pool.push(unused) }
 
 To share a collector between workers, put it behind a port, as tests/workers.tests does.
 
@@ -96,6 +101,8 @@ These hold for every graph, every frame number and every order of calls.
 
 - **No frame is lost.** Once a frame is delivered, a stage that may ask for it gets that very frame
   from `get`, whatever calls came between. A frame that no stage could ask for stays that way.
+- **A refused frame comes back.** `deliver` either stores the frame, or returns that very frame and
+  stores nothing.
 - **No frame is kept too long.** A collection frees exactly the frames that no stage could ask for,
   and hands each back once, as it was delivered. So after one, all that's in memory is covered by
   the pattern of some step that's running or still wanted, however long a stage stalls.
@@ -106,7 +113,7 @@ These hold for every graph, every frame number and every order of calls.
 - **Progress only moves forward.** `advance` and `end_at` fail exactly when asked to take it back.
   `finish` and `deliver` succeed exactly when the step is running and the bytes fit. A call changes
   only its own stage's progress, as the table above says. One that's refused gives a true reason,
-  and changes nothing in the collector.
+  and changes nothing.
 - **The answers are exact.** `next_step` and `start` choose the first wanted step, and `start` waits
   just when some of that step's input is still to come. `get` gives a frame, none or a refusal as
   the table says.

@@ -232,32 +232,30 @@ pub fn Collector.get(self, stage: StageId, source: StageId, number: Int) -> read
   none
 }
 
-// Ends a running step, and stores the frame that it made. `bytes` is the memory that the frame
-// takes.
+// Ends a running step, and stores the frame that it made, or else hands the frame back. `bytes` is
+// the memory that the frame takes.
 pub fn Collector.deliver(
   edit self,
   stage: StageId,
   step: Number,
   take frame: T,
   bytes: Size,
-) -> Delivery<T> fails Refusal {
+) -> Delivery<T> {
   spec before = (old self).progress(stage)
   spec fits = old @held_bytes + bytes <= Int.max_value()
 
   // The frame is either stored or handed back as it was, and never both or neither.
-  claim succeeds and match result {
+  claim match result {
     :stored => @holds_frame(stage.index, step, old frame)
       and @streams[stage.index].frames.get(step)?.bytes == bytes
       and @progress(stage).has_finished(before, step)
     :refused(_, returned) => identical(returned, old frame) and identical(self, old self)
   }
 
-  claim if succeeds {
-    match result {
-      :stored => fits and before.is_running(step)
-      :refused(:too_many_bytes, _) => not fits
-      :refused(reason, _) => reason is :not_running and fits and not before.is_running(step)
-    }
+  claim match result {
+    :stored => fits and before.is_running(step)
+    :refused(:too_many_bytes, _) => not fits
+    :refused(reason, _) => reason is :not_running and fits and not before.is_running(step)
   }
 
   claim @needs.changes_only(old @needs, stage.index)
@@ -269,8 +267,8 @@ pub fn Collector.deliver(
   }
 
   @check_id(stage)
-  total = @held_bytes.checked_add(bytes) else fail :too_many_bytes
-  @finish(stage, step)
+  total = @held_bytes.checked_add(bytes) else return :refused(:too_many_bytes, frame)
+  @finish(stage, step) catch reason { return :refused(reason, frame) }
   @streams[stage.index].store(step, Held { frame, bytes })
   @held_bytes = total
   spec earlier = @suspects

@@ -26,8 +26,7 @@ fn make(edit frames: Collector<Int>, call: Call) {
 
   match call {
     :start(stage) => _ = frames.start(stage)
-    :deliver(stage, step, frame, bytes) => frames.deliver(stage, step, frame, bytes)
-      .or_fail() catch _ {}
+    :deliver(stage, step, frame, bytes) => _ = frames.deliver(stage, step, frame, bytes)
     :finish(stage, step) => frames.finish(stage, step) catch _ {}
     :advance(stage, step) => frames.advance(stage, step) catch _ {}
     :end_at(stage, end) => frames.end_at(stage, end) catch _ {}
@@ -48,7 +47,7 @@ pub fn no_frame_is_lost(
 ) -> Bool {
   claim result
 
-  frames.deliver(source, number, frame, bytes).or_fail() catch _ { return true }
+  if frames.deliver(source, number, frame, bytes) is not :stored { return true }
   for call in calls {
     invariant if frames.is_needed(source, number) {
       frames.holds_frame(source.index, number, frame)

@@ -85,7 +85,7 @@ test "every call panics on a stage that's past the last one" {
       :next_step => _ = frames.next_step(stage)
       :start => _ = frames.start(stage)
       :get => _ = frames.get(stage, stage, -1) catch _ { return }
-      :deliver => frames.deliver(stage, 0, 0, 1).or_fail() catch _ {}
+      :deliver => _ = frames.deliver(stage, 0, 0, 1)
       :finish => frames.finish(stage, 0) catch _ {}
       :advance => frames.advance(stage, 0) catch _ {}
       :end_at => frames.end_at(stage, 0) catch _ {}
