@@ -147,5 +147,6 @@ the wrong graph whose position exists in this one isn't noticed, and is taken fo
   to 21 frames, and numbers near 0, 2^32, 2^60 and `endless`.
 - Which frame `start` names when it's waiting for several.
 - That a `StageId` from the right graph is accepted, and doesn't panic.
-- That workers can share a collector through a port.
+- That workers can share a collector through a port, and get their refused buffers back through it.
+- That a program which ignores what `deliver` returns doesn't compile.
 - That a program with a frame type of its own can be released, without redoing these proofs.

@@ -30,3 +30,12 @@ shrank the pixels of frame 48
 freed frame 48
 END
 diff expected printed
+
+# A refusal can't be overlooked.
+sed 's/\.or_fail()//' src/main.stet > careless
+mv careless src/main.stet
+if stet check > report 2>&1; then
+  echo "a program that ignores what deliver returns was accepted"
+  exit 1
+fi
+grep -q unused-value report || { cat report; exit 1; }
