@@ -12,9 +12,6 @@ SPEC.md is a brief, so these are decisions that the owner may want to change.
 - **May the graph change, or have a loop?** No. A new reader could ask for a frame that's already
   gone, so the graph is fixed when the collector is made. A filter that feeds on its own last output
   has to keep that frame itself.
-- **Should an id from another graph be caught?** It's only caught if it's past the last stage.
-  Otherwise it moves the wrong stage, which can lose frames. To catch it, each graph would need an
-  identity: a random one, which users would have to grant a port for, or a name that they choose.
 - **Must it be cheap to `advance` an on-demand stage that nobody reads, a step at a time?** It costs
   time for the stage's whole window (README.md, Speed). To avoid that, the collector would have to
   remember which unstarted steps it has already found unwanted.
@@ -29,6 +26,9 @@ SPEC.md is a brief, so these are decisions that the owner may want to change.
 7. A call that's refused changes nothing, and that includes the frame that the caller gave it.
 8. A frame given to a delivery is either stored, or handed straight back as it was. It's never both,
    and never neither.
+9. An id belongs to a graph just when that graph has a stage at the same position with exactly the
+   same name. One that belongs is always accepted, including each one that the collector hands out.
+10. Any other id panics before anything changes, unless the two names' hashes match by a freak.
 
 ## Other rules
 - Starting a step is progress: after step 7 starts, `advance` to 7 is refused.
@@ -42,4 +42,5 @@ SPEC.md is a brief, so these are decisions that the owner may want to change.
 - A frame that's waiting for the next collection counts in `held_bytes`, but against no stage.
 - A delivery is refused if it would take `held_bytes` past the largest Int. That's the reason that
   it gives even if its step isn't running either.
-- Names needn't be unique, since a stage is known by its id.
+- A collector goes by its graph as it was when the collector was made, so the id of a stage that was
+  added later panics.

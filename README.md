@@ -137,16 +137,27 @@ ask". proofs/suspects.stet explains why a collection can look at so few frames a
 - They take the `bytes` that you give `deliver` on trust.
 
 ## What's checked at run time
-A number outside its type's range panics, and so does a `StageId` past the last stage. An id from
-the wrong graph whose position exists in this one isn't noticed, and is taken for that stage. So
-`advance` with such an id can free frames that the real stage was going to read.
+A number outside its type's range panics, and so does a `StageId` from another graph, before
+anything changes. That goes for every call that takes an id, and for a stage's inputs when it's
+added. A panic isn't a refusal, so `deliver` can't hand its frame back then.
+
+An id belongs to a graph just when that graph has a stage at the same position with exactly the same
+name, and two ids are equal just when their positions and names both match. Names needn't be unique.
+This has two limits:
+
+- **Graphs that are declared alike share their ids,** such as one for each reel. If you give one
+  reel's collector an id that was meant for another's, it moves its own stage, and can free frames
+  unread. To have that caught, put the reel in the stages' names.
+- **Names are compared by a 64-bit hash,** since comparing the names themselves made calls 15 to 20%
+  slower. Two different names are taken for the same about once in 2^64 pairs, and someone who set
+  out to could find such a pair. An id that does belong is never rejected.
 
 ## What's only tested
 - That the claims' idea of "could ask" is the intended one. Random calls are compared with a
   brute-force model that shares no code with them, on graphs of up to twelve stages, windows of up
   to 21 frames, and numbers near 0, 2^32, 2^60 and `endless`.
 - Which frame `start` names when it's waiting for several.
-- That a `StageId` from the right graph is accepted, and doesn't panic.
+- That a `StageId` is accepted just when its position and name match, on drawn pairs of graphs.
 - That workers can share a collector through a port, and get their refused buffers back through it.
 - That a program which ignores what `deliver` returns doesn't compile.
 - That a program with a frame type of its own can be released, without redoing these proofs.

@@ -411,7 +411,7 @@ fn Collector.collect_stage(
 fn Collector.check_id(self, stage: StageId) {
   claim stage.index < @needs.nodes.size
 
-  if stage.index >= @needs.nodes.size { panic("that stage comes from another graph") }
+  if @needs.nodes.get(stage.index)?.id != stage { panic("that stage comes from another graph") }
 }
 
 fn Collector.may_ask(self, stage: StageId, source: StageId, number: Number) -> Bool {
@@ -420,6 +420,6 @@ fn Collector.may_ask(self, stage: StageId, source: StageId, number: Number) -> B
 
   @needs.nodes[stage.index].inputs.any(input => {
     reader = Reader { stage: stage.index, pattern: input.pattern }
-    input.source == source and @needs.next_frame_for(reader, number) == number
+    input.source.index == source.index and @needs.next_frame_for(reader, number) == number
   })
 }

@@ -1,9 +1,12 @@
 // What a pipeline declares before it runs: its stages, and how each one reads from the others.
+import siphash
+
 import ./pattern { Number, Pattern, endless }
 
-// Names a stage, and also the stream of frames that it makes. Use it only with the graph that it
-// came from, and with that graph's collectors.
-pub type StageId { internal index: Size }
+// Names a stage, and also the stream of frames that it makes. It belongs to any graph that has a
+// stage with the same name at the same position. It holds just a hash of that name, since copying
+// and comparing the name itself would slow every call.
+pub type StageId { internal index: Size, name_hash: u64 }
 
 StageId is Equal
 
@@ -24,7 +27,9 @@ pub data Stage {
   end: Number = endless,
 }
 
-pub type Graph { internal readonly stages: List<Stage> }
+pub type Graph { internal readonly stages: List<Stage>, internal readonly ids: List<StageId> }
+  where ids.size == stages.size
+  claim every index, id in @ids { id.index == index }
   claim every index, stage in @stages {
     every input in stage.inputs { input.source.index < index }
   }
@@ -32,17 +37,20 @@ pub type Graph { internal readonly stages: List<Stage> }
 pub fn Graph.new() -> Graph {
   claim result.stages.is_empty()
 
-  Graph { stages: [] }
+  Graph { stages: [], ids: [] }
 }
 
 // Adds a stage. It can only read from stages that were added before it, so a graph has no loops.
 pub fn Graph.add(edit self, take stage: Stage) -> StageId {
   claim @stages == old @stages + [old stage] and result.index == old @stages.size
 
-  if stage.inputs.any(input => input.source.index >= @stages.size) {
+  if stage.inputs.any(input => @ids.get(input.source.index) != input.source) {
     panic("a stage's input comes from another graph")
   }
 
+  // The key is fixed, so that graphs that are declared alike share their ids.
+  id = StageId { index: @stages.size, name_hash: siphash.siphash([0; 16], stage.name) }
   @stages.push(stage)
-  StageId { index: @stages.size - 1 }
+  @ids.push(id)
+  id
 }

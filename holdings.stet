@@ -125,7 +125,7 @@ fn Collector.count_holdings(self) -> List<Holding> {
   claim every stage, holding in result { holding.stage.index == stage and @is_accurate(holding) }
 
   var holdings = List.filled_by(@streams.size, index => {
-    Holding { stage: StageId { index }, name: @streams[index].name }
+    Holding { stage: @needs.nodes[index].id, name: @streams[index].name }
   })
 
   var holders = List<Size>()

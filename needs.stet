@@ -14,12 +14,19 @@ import ./progress { Progress }
 // An input, as its source sees it.
 pub data Reader { stage: Size, pattern: Pattern }
 
-pub data Node { work: Work, inputs: List<Input>, readers: List<Reader>, progress: Progress }
+pub data Node {
+  id: StageId,
+  work: Work,
+  inputs: List<Input>,
+  readers: List<Reader>,
+  progress: Progress,
+}
 
 pub type Needs { pub readonly nodes: List<Node> }
   // The readers are the inputs turned around, with none overlooked and none made up.
   claim lists_every_input(@nodes) and lists_only_inputs(@nodes)
   claim every node in @nodes { node.has_sorted_readers() }
+  claim every stage, node in @nodes { node.id.index == stage }
   claim every method { @has_graph_of(old self) and @needs_no_more_than(old self) }
 
 // The answers that one search has found so far, by stage and starting frame.
@@ -167,7 +174,8 @@ pub spec fn Node.is_fresh(self, declared: Stage) -> Bool {
 // Whether the two have the same stages, and differ only in their progress.
 pub spec fn Needs.has_graph_of(self, other: Needs) -> Bool {
   @nodes.size == other.nodes.size and every stage, node in @nodes {
-    node.work == other.nodes[stage].work
+    node.id == other.nodes[stage].id
+      and node.work == other.nodes[stage].work
       and node.inputs == other.nodes[stage].inputs
       and node.readers == other.nodes[stage].readers
   }
@@ -183,7 +191,8 @@ pub fn Needs.new(graph: Graph) -> Needs {
     invariant every node in nodes { node.has_sorted_readers() }
 
     progress = Progress.new(stage.first, stage.end)
-    nodes.push(Node { work: stage.work, inputs: stage.inputs, readers: [], progress })
+    id = graph.ids[index]
+    nodes.push(Node { id, work: stage.work, inputs: stage.inputs, readers: [], progress })
     for at, input in stage.inputs {
       invariant every i in 0..index {
         every each in nodes[i].inputs { lists_reader(nodes, i, each) }

@@ -100,7 +100,7 @@ internal fn Stream.free_unneeded(
       if needs.next_needed_frame(stage, number) == number { continue }
       Held { frame, bytes } = @frames.remove(number) else panic("the frame was just found")
       held_bytes = held_bytes.checked_sub(bytes) else panic("the total includes this frame")
-      freed.push(Freed { stage: StageId { index: stage }, number, frame })
+      freed.push(Freed { stage: needs.nodes[stage].id, number, frame })
     }
   }
 }
@@ -178,7 +178,7 @@ internal fn Stream.cancel_unneeded(
       invariant @reports(before, stage, old canceled, canceled)
 
       if needs.next_needed_frame(stage, step) != step and @canceled.add(step) {
-        canceled.push(FrameId { stage: StageId { index: stage }, number: step })
+        canceled.push(FrameId { stage: needs.nodes[stage].id, number: step })
       }
 
       step = progress.next_running(step + 1)

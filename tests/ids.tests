@@ -11,15 +11,68 @@ fn panics(action: concurrent fn()) -> Bool {
   false
 }
 
+fn scanned(picture: Pipe, count: Int) -> Collector<Int> {
+  var frames = Collector<Int>.new(picture.graph)
+  _ = run(edit frames, picture.source, count, bytes: 50) catch refusal { panic("{refusal}") }
+  frames
+}
+
 test "the picture's collector panics on the sound's ids" {
   picture = Pipe.picture()
-  sound = Pipe.new("sound", "mix")
+  sound = Pipe.sound()
+  frames = scanned(picture, 10)
+  sim.allow_panics(4)
+  expect panics(() => {
+    var own = copy frames
+    own.advance(sound.sink, 5) catch _ {}
+  })
+
+  expect panics(() => {
+    var own = copy frames
+    _ = own.start(sound.source)
+  })
+
+  for number in [0, -1] {
+    expect panics(() => {
+      _ = frames.get(picture.sink, sound.source, number) catch _ { return }
+    })
+  }
+
+  expect picture.sink != sound.sink
+}
+
+test "a stage can't be added with an input from another graph" {
+  inputs: List<Input> = [Input { source: Pipe.sound().source }]
   sim.allow_panics(1)
   expect panics(() => {
-    var frames = Collector<Int>.new(picture.graph)
-    _ = run(edit frames, picture.source, 10, bytes: 50)
-    frames.advance(sound.sink, 5) catch _ {}
+    var graph = Pipe.picture().graph
+    _ = graph.add(Stage { name: "thumbnails", work: :every_step, inputs })
   })
+}
+
+test "graphs that are declared alike share their ids" {
+  first = Pipe.picture()
+  second = Pipe.picture()
+  var frames = scanned(Pipe { ..first, graph: second.graph }, 10)
+  frames.advance(first.sink, 5)
+  freed = frames.collect().freed
+  expect freed.map(each => each.number) == [0, 1, 2, 3, 4]
+  for each in freed {
+    expect each.stage == first.source and each.stage == second.source
+    expect frames.next_step(each.stage) is none
+  }
+}
+
+test "two stages with one name have their own ids" {
+  var picture = Pipe.picture()
+  inputs: List<Input> = [Input { source: picture.source }]
+  twin = picture.graph.add(Stage { name: "archive", work: :every_step, inputs, end: 10 })
+  expect twin != picture.sink
+  var frames = scanned(picture, 5)
+  frames.advance(picture.sink, 5)
+  expect frames.collect().freed.is_empty()
+  frames.advance(twin, 3)
+  expect frames.collect().freed.map(each => each.number) == [0, 1, 2]
 }
 
 // Each place where an id can be given.

@@ -26,6 +26,8 @@ pub fn Pipe.new(source_name: Str, sink_name: Str, end: Int = 10) -> Pipe {
 
 pub fn Pipe.picture(end: Int = 10) -> Pipe { Pipe.new("scan", "archive", end) }
 
+pub fn Pipe.sound() -> Pipe { Pipe.new("sound", "mix") }
+
 // Does at most `count` of a stage's steps, and returns them.
 pub fn run(
   edit frames: Collector<Int>,
