@@ -117,6 +117,10 @@ These hold for every graph, every frame number and every order of calls.
 - **The answers are exact.** `next_step` and `start` choose the first wanted step, and `start` waits
   just when some of that step's input is still to come. `get` gives a frame, none or a refusal as
   the table says.
+- **A collector takes just its graph's ids.** No call returns if it's given an id that isn't equal
+  to one that `add` returned for that graph, and no stage is added with such an input. The check
+  that the calls make passes each of the graph's own, and the collector hands out no others. Which
+  ids are equal is only tested.
 - **Memory is counted correctly.** `held_bytes` is the sum of the sizes of the frames in memory.
   `holdings` counts what each stage could ask for and ranks the stages, and no stage holds more than
   `top_holder`.
@@ -157,7 +161,8 @@ This has two limits:
   brute-force model that shares no code with them, on graphs of up to twelve stages, windows of up
   to 21 frames, and numbers near 0, 2^32, 2^60 and `endless`.
 - Which frame `start` names when it's waiting for several.
-- That a `StageId` is accepted just when its position and name match, on drawn pairs of graphs.
+- That two ids are equal just when their positions and names match, and that every call, including
+  `add`, accepts just those. Pairs of graphs with lookalike names are drawn for this.
 - That workers can share a collector through a port, and get their refused buffers back through it.
 - That a program which ignores what `deliver` returns doesn't compile.
 - That a program with a frame type of its own can be released, without redoing these proofs.

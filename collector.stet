@@ -101,7 +101,7 @@ pub type Collector<T: Owned> {
     every stage, stream in @streams { identical(stream.frames, (old @streams)[stage].frames) }
   }
 
-  // No call changes a stage's inputs, their patterns, its `work` or its name.
+  // No call changes a stage's id, its inputs, their patterns, its `work` or its name.
   claim every pub method { @needs.has_graph_of(old @needs) }
   claim every method {
     every stage, stream in old @streams { @streams.get(stage)?.name == stream.name }
@@ -132,6 +132,14 @@ spec fn Collector.holds(self, stage: Int, number: Number) -> Bool {
   0 <= stage < @streams.size and @streams[stage].frames.has(number)
 }
 
+// Whether an id belongs to the graph. A call that claims this of its argument panics on any other.
+internal spec fn Collector.has_stage(self, id: StageId) -> Bool { @needs.has_stage(id) }
+
+spec fn Collector.has_stages_of(self, collection: Collection<T>) -> Bool {
+  (every each in collection.freed { @has_stage(each.stage) })
+    and every job in collection.canceled { @has_stage(job.stage) }
+}
+
 internal spec fn Collector.is_needed(self, source: StageId, number: Number) -> Bool {
   @needs.is_needed(source.index, number)
 }
@@ -159,6 +167,7 @@ pub fn Collector.new(graph: Graph) -> Collector<T> {
     result.needs.nodes[index].is_fresh(stage) and result.streams[index].name == stage.name
   }
 
+  claim every id: StageId { result.has_stage(id) == graph.ids.has(id) }
   claim every stream in result.streams { stream.frames.is_empty() and stream.canceled.is_empty() }
 
   streams = graph.stages.map(stage => Stream<T>.new(stage.name))
@@ -168,6 +177,7 @@ pub fn Collector.new(graph: Graph) -> Collector<T> {
 
 // Returns the step that `start` would try, or none if the stage has none left that's wanted.
 pub fn Collector.next_step(self, stage: StageId) -> Number? {
+  claim @has_stage(stage)
   claim if result is some(first) { @needs.is_wanted(stage.index, first) }
   claim every earlier in 0..(result else endless) { not @needs.is_wanted(stage.index, earlier) }
 
@@ -181,6 +191,7 @@ pub fn Collector.next_step(self, stage: StageId) -> Number? {
 pub fn Collector.start(edit self, stage: StageId) -> Start {
   spec before = old @needs
 
+  claim @has_stage(stage)
   claim match result {
     :started(step) => before.wants_first(stage.index, step)
       and before.has_input_for(stage.index, step)
@@ -192,6 +203,7 @@ pub fn Collector.start(edit self, stage: StageId) -> Start {
     :done => every step in 0..endless { not before.is_wanted(stage.index, step) }
   }
 
+  claim if result is :waiting(frame) { @has_stage(frame.stage) }
   claim @needs.changes_only(before, stage.index)
   claim result is :started(_) or identical(self, old self)
 
@@ -211,6 +223,7 @@ pub fn Collector.start(edit self, stage: StageId) -> Start {
 // Lends `stage` a frame that `source` made. It returns none if there will never be such a frame,
 // because it's past either end of the film or the source skipped it.
 pub fn Collector.get(self, stage: StageId, source: StageId, number: Int) -> read T? fails Refusal {
+  claim @has_stage(stage) and @has_stage(source)
   claim if not 0 <= number < endless {
     succeeds and result is none
   } else if not @needs.may_ask(stage.index, source.index, number) {
@@ -243,6 +256,8 @@ pub fn Collector.deliver(
 ) -> Delivery<T> {
   spec before = (old self).progress(stage)
   spec fits = old @held_bytes + bytes <= Int.max_value()
+
+  claim @has_stage(stage)
 
   // The frame is either stored or handed back as it was, and never both or neither.
   claim match result {
@@ -281,6 +296,7 @@ pub fn Collector.deliver(
 pub fn Collector.finish(edit self, stage: StageId, step: Number) fails Refusal {
   spec before = (old self).progress(stage)
 
+  claim @has_stage(stage)
   claim if before.is_running(step) { succeeds } else { fails :not_running }
   claim if fails { identical(self, old self) }
   claim if succeeds { @progress(stage).has_finished(before, step) }
@@ -297,6 +313,7 @@ pub fn Collector.finish(edit self, stage: StageId, step: Number) fails Refusal {
 pub fn Collector.advance(edit self, stage: StageId, step: Number) fails Refusal {
   spec before = (old self).progress(stage)
 
+  claim @has_stage(stage)
   claim if step < before.next { fails :takes_back_progress } else { succeeds }
   claim if fails { identical(self, old self) }
   claim if succeeds { @progress(stage).has_range(before, step, before.end) }
@@ -312,6 +329,7 @@ pub fn Collector.advance(edit self, stage: StageId, step: Number) fails Refusal 
 pub fn Collector.end_at(edit self, stage: StageId, end: Number) fails Refusal {
   spec before = (old self).progress(stage)
 
+  claim @has_stage(stage)
   claim if end > before.end { fails :takes_back_progress } else { succeeds }
   claim if fails { identical(self, old self) }
   claim if succeeds { @progress(stage).has_range(before, before.next, end) }
@@ -355,6 +373,8 @@ pub fn Collector.collect(edit self) -> Collection<T> {
     }
   }
 
+  claim @has_stages_of(result)
+
   var collection = Collection<T> { freed: [], canceled: [] }
 
   // Suspects only pass upstream, so no stage needs a second visit.
@@ -363,6 +383,7 @@ pub fn Collector.collect(edit self) -> Collection<T> {
     invariant identical(@needs, old @needs)
     invariant hands_back(@needs, old @streams, @streams, collection.freed)
     invariant reports(old @streams, @streams, collection.canceled)
+    invariant @has_stages_of(collection)
 
     if @collect_stage(edit collection, proof_only(old @streams)) is none { break }
   }
@@ -385,6 +406,7 @@ fn Collector.collect_stage(
   claim if result is some(stage) { not (old @suspects).has_none_from(stage) }
   claim hands_back(@needs, first, @streams, collection.freed)
   claim reports(first, @streams, collection.canceled)
+  claim if (old self).has_stages_of(old collection) { @has_stages_of(collection) }
 
   stage = try @suspects.pop(edit @spans)
   @streams[stage].free_unneeded(@needs, stage, @spans, edit collection.freed, edit @held_bytes)
@@ -408,8 +430,8 @@ fn Collector.collect_stage(
   stage
 }
 
-fn Collector.check_id(self, stage: StageId) {
-  claim stage.index < @needs.nodes.size
+internal fn Collector.check_id(self, stage: StageId) {
+  claim @has_stage(stage)
 
   if @needs.nodes.get(stage.index)?.id != stage { panic("that stage comes from another graph") }
 }

@@ -31,7 +31,9 @@ pub type Graph { internal readonly stages: List<Stage>, internal readonly ids: L
   where ids.size == stages.size
   claim every index, id in @ids { id.index == index }
   claim every index, stage in @stages {
-    every input in stage.inputs { input.source.index < index }
+    every input in stage.inputs {
+      input.source.index < index and @ids[input.source.index] == input.source
+    }
   }
 
 pub fn Graph.new() -> Graph {
@@ -43,6 +45,7 @@ pub fn Graph.new() -> Graph {
 // Adds a stage. It can only read from stages that were added before it, so a graph has no loops.
 pub fn Graph.add(edit self, take stage: Stage) -> StageId {
   claim @stages == old @stages + [old stage] and result.index == old @stages.size
+  claim @ids == old @ids + [result]
 
   if stage.inputs.any(input => @ids.get(input.source.index) != input.source) {
     panic("a stage's input comes from another graph")

@@ -67,7 +67,7 @@ spec fn Collector.held_by(self, stage: Size, measure: Measure) -> Int {
 }
 
 spec fn Collector.is_accurate(self, holding: Holding) -> Bool {
-  holding.stage.index < @streams.size
+  @has_stage(holding.stage)
     and holding.name == @streams[holding.stage.index].name
     and every measure: Measure {
       holding.amount(measure) == @held_by(holding.stage.index, measure)
@@ -132,7 +132,7 @@ fn Collector.count_holdings(self) -> List<Holding> {
   for source, stream in @streams {
     invariant holdings.size == @streams.size
     invariant every stage, holding in holdings {
-      holding.stage.index == stage
+      holding.stage == @needs.nodes[stage].id
         and holding.name == @streams[stage].name
         and every measure: Measure { holding.amount(measure) == @held_of(source, stage, measure) }
     }
@@ -149,7 +149,7 @@ fn Collector.count_holdings(self) -> List<Holding> {
       invariant holdings.size == @streams.size
       invariant every held in _rest.entries() { held.key < endless }
       invariant every stage, holding in holdings {
-        holding.stage.index == stage
+        holding.stage == @needs.nodes[stage].id
           and holding.name == @streams[stage].name
           and every measure: Measure {
             holding.amount(measure) + shares(@needs, stage, source, _rest.entries(), measure)

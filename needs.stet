@@ -27,10 +27,19 @@ pub type Needs { pub readonly nodes: List<Node> }
   claim lists_every_input(@nodes) and lists_only_inputs(@nodes)
   claim every node in @nodes { node.has_sorted_readers() }
   claim every stage, node in @nodes { node.id.index == stage }
+  claim every node in @nodes {
+    every input in node.inputs { @has_stage(input.source) }
+  }
+
   claim every method { @has_graph_of(old self) and @needs_no_more_than(old self) }
 
 // The answers that one search has found so far, by stage and starting frame.
 type Answers = Map<(Size, Number), Number>
+
+// Whether an id belongs to the graph.
+pub spec fn Needs.has_stage(self, id: StageId) -> Bool {
+  id.index < @nodes.size and @nodes[id.index].id == id
+}
 
 // Whether a step hasn't started, and is still worth starting.
 pub spec fn Needs.is_wanted(self, stage: Int, step: Int) -> Bool {
@@ -184,6 +193,7 @@ pub spec fn Needs.has_graph_of(self, other: Needs) -> Bool {
 pub fn Needs.new(graph: Graph) -> Needs {
   claim result.nodes.size == graph.stages.size
   claim every index, stage in graph.stages { result.nodes[index].is_fresh(stage) }
+  claim every index, id in graph.ids { result.nodes[index].id == id }
 
   var nodes = List<Node>()
   for index, stage in graph.stages {
@@ -316,7 +326,7 @@ pub fn Needs.unshared_frames(self, reader: Reader, steps: Span) -> Span {
 pub fn Needs.missing_input(self, stage: Size, step: Number) -> (StageId, Number)? {
   require stage < @nodes.size
   claim if result is some((source, frame)) {
-    @waits_for(stage, step, source.index, frame)
+    @has_stage(source) and @waits_for(stage, step, source.index, frame)
   } else {
     @has_input_for(stage, step)
   }

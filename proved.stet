@@ -86,3 +86,11 @@ pub fn no_freed_frame_is_missed(
 
   true
 }
+
+// The check that each call makes of its ids passes any that belongs to the graph.
+pub fn no_own_id_is_rejected(frames: Collector<Int>, id: StageId) {
+  proved require frames.has_stage(id)
+  claim never panics
+
+  frames.check_id(id)
+}

@@ -81,6 +81,7 @@ internal fn Stream.free_unneeded(
   claim @accounts_for(before, stage, old freed, freed)
   claim held_bytes - @bytes() == old held_bytes - before.bytes()
   claim identical(@canceled, before.canceled)
+  claim every each in freed[old freed.size..] { needs.has_stage(each.stage) }
 
   for at, span in spans {
     invariant @has_freed(before, needs, stage, spans[..at])
@@ -161,6 +162,9 @@ internal fn Stream.cancel_unneeded(
   claim @has_canceled(before, needs, stage, spans)
   claim @reports(before, stage, old canceled, canceled)
   claim identical(@frames, before.frames)
+  claim if every job in old canceled { needs.has_stage(job.stage) } {
+    every job in canceled { needs.has_stage(job.stage) }
+  }
 
   progress = needs.nodes[stage].progress
   for at, span in spans {
