@@ -1,20 +1,7 @@
 # Notes
 
 ## Open questions
-SPEC.md is a brief, so these are decisions that the owner may want to change.
-
-- **Could a stage "still ask" for the input of work that nobody wants?** Each stage says so as part
-  of its pattern. An `:every_step` stage could. An `:on_demand` stage could only if it has already
-  started that work, and then it keeps its input until it answers the cancellation.
-- **Who holds a frame that several stages could ask for?** Each of them, in full. What a stage holds
-  alone is reported beside that, and breaks a tie. A stage that waits on a stalled reader is charged
-  for its own input: the blame isn't passed downstream.
-- **May the graph change, or have a loop?** No. A new reader could ask for a frame that's already
-  gone, so the graph is fixed when the collector is made. A filter that feeds on its own last output
-  has to keep that frame itself.
-- **Must it be cheap to `advance` an on-demand stage that nobody reads, a step at a time?** It costs
-  time for the stage's whole window (README.md, Speed). To avoid that, the collector would have to
-  remember which unstarted steps it has already found unwanted.
+None.
 
 ## Rules that must always hold
 1. A frame is never freed while any stage could still ask for it under its declared pattern.
@@ -31,6 +18,16 @@ SPEC.md is a brief, so these are decisions that the owner may want to change.
 10. Any other id panics before anything changes, unless the two names' hashes match by a freak.
 
 ## Other rules
+The owner has settled these four:
+- A canceled step keeps its input until it's ended.
+- A shared frame counts in full for each stage that could ask for it, and for no other. So a stage
+  that waits on a stalled reader is charged for its own input.
+- The graph is fixed, and has no loops. A filter that feeds on its own last output has to keep that
+  frame itself.
+- Advancing an on-demand stage that nobody reads may cost its whole window (README.md, Speed).
+
+The rest:
+- What a stage holds alone is reported beside its total, and breaks a tie.
 - Starting a step is progress: after step 7 starts, `advance` to 7 is refused.
 - Advancing to where a stage already is, or past its end, is allowed.
 - A step that failed stays running, with its input, so that it can be tried again. Once it's been
