@@ -431,6 +431,8 @@ fn Collector.collect_stage(
 }
 
 internal fn Collector.check_id(self, stage: StageId) {
+  // A user's build needs the first claim for its guards, and can't work it out from the second.
+  claim stage.index < @needs.nodes.size
   claim @has_stage(stage)
 
   if @needs.nodes.get(stage.index)?.id != stage { panic("that stage comes from another graph") }
