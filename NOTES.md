@@ -16,6 +16,12 @@ None.
 9. An id belongs to a graph just when that graph has a stage at the same position with exactly the
    same name. One that belongs is always accepted, including each one that the collector hands out.
 10. Any other id panics before anything changes, unless the two names' hashes match by a freak.
+11. A stage never uses more places than its limit. It uses one for each of its running steps, canceled
+    or not, and one for each frame of its own in memory, needed or not.
+12. A limit only delays work. It never frees a frame, skips or cancels a step, or refuses a delivery.
+    A full answer changes nothing, and nor does asking what holds a stage up.
+13. A jammed stage can't start until a limit is changed or some steps are given up.
+14. When nothing anywhere can start, end or be freed, every stage that isn't done is jammed.
 
 ## Other rules
 The owner has settled these four:
@@ -41,3 +47,9 @@ The rest:
   it gives even if its step isn't running either.
 - A collector goes by its graph as it was when the collector was made, so the id of a stage that was
   added later panics.
+- A limit may be any Int from 0 up. A negative one panics, like any number outside its type's range.
+- A stage with no place left counts as full only if `start` would say so. One that's also waiting
+  depends just on its sources, and isn't listed in a jam.
+- Starting a step doesn't get slower as a stage holds more frames. Asking what holds a stage up may
+  look at each frame of a full stage, but doesn't get slower with the film's length, and visits each
+  stage once however many paths lead to it.
