@@ -1,9 +1,9 @@
 // Holds a pipeline's frames, and tells its stages which steps to do.
-part holdings, proofs/collector
+part holdings, limits, proofs/collector
 
 import sorted { Entry }
 
-import ./graph { Graph, StageId }
+import ./graph { Graph, Limit, StageId }
 import ./needs { Needs, Reader }
 import ./pattern { Number, Span, endless }
 import ./progress { Progress }
@@ -13,6 +13,7 @@ import ./suspects { Suspects, watch_is_kept, watched_and_needed }
 pub type Start =
   | started(Number)
   | waiting(FrameId)  // The next step may ask for this frame, which hasn't been delivered yet.
+  | full              // The next step has its input, but the stage's limit leaves no place for it.
   | done              // The stage will never start another step, though some may still be running.
 
 // A call that's refused changes nothing.
@@ -95,6 +96,17 @@ pub type Collector<T: Owned> {
     }
   }
 
+  // A stage never uses more places than its limit.
+  claim every stage, stream in @streams {
+    if stream.limit is some(limit) { stream.places(@needs.nodes[stage]) <= limit }
+  }
+
+  claim every method {
+    every stage, stream in old @streams {
+      stage < @streams.size and @streams[stage].limit == stream.limit
+    }
+  }
+
   // A frame that some stage could ask for stays in memory, just as it was delivered.
   claim every pub method { @keeps_needed(old self) }
   claim every pub method except [deliver, collect] {
@@ -164,13 +176,15 @@ pub fn Collector.new(graph: Graph) -> Collector<T> {
   // It begins with just the stages that were declared.
   claim result.needs.nodes.size == graph.stages.size
   claim every index, stage in graph.stages {
-    result.needs.nodes[index].is_fresh(stage) and result.streams[index].name == stage.name
+    result.needs.nodes[index].is_fresh(stage)
+      and result.streams[index].name == stage.name
+      and result.streams[index].limit == stage.limit
   }
 
   claim every id: StageId { result.has_stage(id) == graph.ids.has(id) }
   claim every stream in result.streams { stream.frames.is_empty() and stream.canceled.is_empty() }
 
-  streams = graph.stages.map(stage => Stream<T>.new(stage.name))
+  streams = graph.stages.map(stage => Stream<T>.new(stage.name, stage.limit))
   suspects = Suspects.new(graph.stages.size)
   Collector { needs: Needs.new(graph), streams, suspects, spans: [], held_bytes: 0 }
 }
@@ -186,8 +200,9 @@ pub fn Collector.next_step(self, stage: StageId) -> Number? {
   if step < endless { step } else { none }
 }
 
-// Starts the stage's next wanted step, if all of its input that will ever exist is here. The step
-// keeps that input until `deliver` or `finish` ends it, and other steps may start in the meantime.
+// Starts the stage's next wanted step, if all of its input that will ever exist is here and the
+// stage has a place left. The step keeps that input until `deliver` or `finish` ends it, and other
+// steps may start in the meantime.
 pub fn Collector.start(edit self, stage: StageId) -> Start {
   spec before = old @needs
 
@@ -200,6 +215,7 @@ pub fn Collector.start(edit self, stage: StageId) -> Start {
       before.wants_first(stage.index, step)
         and before.waits_for(stage.index, step, frame.stage.index, frame.number)
     }
+    :full => before.is_ready(stage.index) and not (old self).has_place(stage.index)
     :done => every step in 0..endless { not before.is_wanted(stage.index, step) }
   }
 
@@ -213,6 +229,7 @@ pub fn Collector.start(edit self, stage: StageId) -> Start {
     return :waiting(FrameId { stage: source, number })
   }
 
+  if @limit(stage) is some(limit) and @places_used(stage) >= limit { return :full }
   passed_over = @needs.start(stage.index, step)
   @suspects.add_input(@needs, stage.index, passed_over)
   proof watched_and_needed(old @suspects, old @needs)

@@ -20,6 +20,7 @@ pub type Pattern = pattern.Pattern
 pub type StageId = graph.StageId
 pub type Work = graph.Work
 pub type Input = graph.Input
+pub type Limit = graph.Limit
 pub type Stage = graph.Stage
 pub type Graph = graph.Graph
 pub type Collector<T: Owned> = collector.Collector<T>

@@ -18,6 +18,10 @@ pub type Work =
 // A stage may list a source more than once, to read it in several patterns.
 pub data Input { source: StageId, pattern: Pattern = Pattern {} }
 
+// How many places a stage may use. It uses one for each of its running steps, and one for each
+// frame of its own in memory.
+pub type Limit = Int where it >= 0
+
 // A stage's steps run from `first` up to but not including `end`.
 pub data Stage {
   name: Text,
@@ -25,6 +29,7 @@ pub data Stage {
   inputs: List<Input> = [],
   first: Number = 0,
   end: Number = endless,
+  limit: Limit? = none,
 }
 
 pub type Graph { internal readonly stages: List<Stage>, internal readonly ids: List<StageId> }

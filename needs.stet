@@ -116,6 +116,11 @@ pub spec fn Needs.has_input_for(self, stage: Size, step: Int) -> Bool {
   }
 }
 
+// Whether a stage has a next step, and all the input for it.
+pub spec fn Needs.is_ready(self, stage: Size) -> Bool {
+  any step in 0..endless { @wants_first(stage, step) and @has_input_for(stage, step) }
+}
+
 // Whether every other stage is as it was.
 pub spec fn Needs.changes_only(self, before: Needs, stage: Int) -> Bool {
   @nodes.size == before.nodes.size

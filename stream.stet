@@ -1,7 +1,7 @@
 // What the collector keeps for one stage's output.
 import sorted { SortedMap }
 
-import ./graph { StageId }
+import ./graph { Limit, StageId }
 import ./needs { Needs, Node }
 import ./pattern { Number, Span, endless, includes }
 
@@ -17,6 +17,7 @@ pub type Stream<T: Owned> {
   pub readonly name: Text,
   pub readonly frames: SortedMap<Number, Held<T>>,
   pub readonly canceled: Set<Number>,  // The running steps that have been reported as canceled.
+  pub readonly limit: Limit?,
 }
   claim @frames.is_valid()
 
@@ -25,6 +26,8 @@ pub spec fn Stream.bytes(self) -> Int {
 
   @frames.entries().sum(entry => entry.value.bytes)
 }
+
+pub spec fn Stream.places(self, node: Node) -> Int { node.progress.running.size + @frames.size }
 
 pub spec fn Stream.holds_frame(self, number: Number, frame: T) -> Bool {
   @frames.get(number) is some(held) and identical(held.frame, frame)
@@ -44,8 +47,8 @@ pub spec fn times_canceled(canceled: [FrameId], stage: Int, step: Int) -> Int {
   canceled.count(job => job.stage.index == stage and job.number == step)
 }
 
-pub fn Stream.new(take name: Text) -> Stream<T> {
-  Stream { name, frames: SortedMap.new(), canceled: Set() }
+pub fn Stream.new(take name: Text, limit: Limit?) -> Stream<T> {
+  Stream { name, frames: SortedMap.new(), canceled: Set(), limit }
 }
 
 internal fn Stream.store(edit self, number: Number, take held: Held<T>) {

@@ -1,5 +1,5 @@
 // Makes the same random calls on a collector and on the model, in random graphs.
-import framegc { Collector, FrameId, Graph, Input, Pattern, Stage, StageId, endless }
+import framegc { Collector, FrameId, Graph, Input, Limit, Pattern, Stage, StageId, endless }
 import random { Rng }
 
 import ./model { Frame, Model, ModelInput, ModelStage }
@@ -18,6 +18,7 @@ data Shape {
   strides: List<Int> = [0, 1, 1, 1, 2, 3],
   margins: List<Int> = [0, 0, 1, 2],
   origins: List<Int> = [0],
+  limits: List<Int> = [],  // If there are any, two stages in three have one.
 
   // The model lists every wanted step, and those multiply along endless stages.
   has_endless_stages: Bool = true,
@@ -39,6 +40,17 @@ test "it agrees on wide windows, which may overlap, touch or leave gaps" (seed: 
 test "it agrees on stages that start at large numbers, or run into the last one" (seed: Int) {
   set_time_limit(120s)
   compare(Shape { origins: [0, 1 << 32, endless / 2, endless - 12, endless - 4] }, seed, calls: 120)
+}
+
+const limited = Shape {
+  stage_counts: [2, 3, 4, 6, 9],
+  limits: [0, 1, 1, 2, 2, 3, 4, 6],
+  has_endless_stages: false,
+}
+
+test "it agrees on stages with limits" (seed: Int) {
+  set_time_limit(120s)
+  compare(limited, seed, calls: 240)
 }
 
 fn compare(shape: Shape, seed: Int, calls: Int) {
@@ -73,6 +85,10 @@ test "no stage is ever allowed to ask for a frame that was freed earlier" (seed:
 
 fn pick(edit rng: Rng, choices: [Int]) -> Int { choices[rng.below(choices.size)] }
 
+fn random_limit(edit rng: Rng, shape: Shape) -> Limit? {
+  if shape.limits.is_empty() or rng.below(3) == 0 { none } else { pick(edit rng, shape.limits) }
+}
+
 fn random_pair(edit rng: Rng, shape: Shape) -> Pair {
   var graph = Graph.new(), ids = List<StageId>(), stages = List<ModelStage>()
   count = pick(edit rng, shape.stage_counts)
@@ -88,13 +104,15 @@ fn random_pair(edit rng: Rng, shape: Shape) -> Pair {
       min(origin + rng.below(16), endless)
     }
 
-    stages.push(ModelStage { is_on_demand, inputs, next: first, end })
+    limit = random_limit(edit rng, shape)
+    stages.push(ModelStage { is_on_demand, inputs, next: first, end, limit })
     ids.push(graph.add(Stage {
       name: "{index}",
       work: if is_on_demand { :on_demand } else { :every_step },
       inputs: inputs.map(input => real_input(input, ids)),
       first,
       end,
+      limit,
     }))
   }
 
@@ -138,23 +156,29 @@ fn Pair.act(edit self, edit rng: Rng) {
   }
 
   expect @real.held_bytes == @model.stages.sum(each => each.held.values().sum())
+  for at, id in @ids {
+    expect @real.limit(id) == @model.stages[at].limit
+    expect @real.places_used(id) == @model.stages[at].places()
+    if @real.limit(id) is some(limit) { expect @real.places_used(id) <= limit }
+  }
 }
 
 fn Pair.start(edit self, index: Size) {
-  wanted = @model.wanted_steps(index, @model.requests()).min()
-  expect @real.next_step(@ids[index]) == wanted
+  requests = @model.requests()
+  expect @real.next_step(@ids[index]) == @model.wanted_steps(index, requests).min()
   answer = @real.start(@ids[index])
-  step = wanted else {
-    expect answer == :done
-    return
-  }
-
-  if @model.window(index, step).filter(frame => @model.is_coming(frame)) is [(source, number), ..] {
-    expect answer == :waiting(FrameId { stage: @ids[source], number })
-  } else {
-    expect answer == :started(step)
-    @model.stages[index].next = step + 1
-    @model.stages[index].running.add(step)
+  match @model.would_start(index, requests) {
+    :done => expect answer == :done
+    :full => expect answer == :full
+    :waiting(missing) => {
+      (source, number) = missing[0]
+      expect answer == :waiting(FrameId { stage: @ids[source], number })
+    }
+    :started(step) => {
+      expect answer == :started(step)
+      @model.stages[index].next = step + 1
+      @model.stages[index].running.add(step)
+    }
   }
 }
 

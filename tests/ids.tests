@@ -76,7 +76,18 @@ test "two stages with one name have their own ids" {
 }
 
 // Each place where an id can be given.
-type Use = input | next_step | start | get_stage | get_source | deliver | finish | advance | end_at
+type Use =
+  | input
+  | next_step
+  | start
+  | get_stage
+  | get_source
+  | deliver
+  | finish
+  | advance
+  | end_at
+  | limit
+  | places_used
 
 // Gives `id` to the graph or its collector. Where a call has another id, that's `other`.
 fn give(graph: Graph, use: Use, id: StageId, other: StageId) {
@@ -94,6 +105,8 @@ fn give(graph: Graph, use: Use, id: StageId, other: StageId) {
     :finish => frames.finish(id, 0) catch _ {}
     :advance => frames.advance(id, 0) catch _ {}
     :end_at => frames.end_at(id, 0) catch _ {}
+    :limit => _ = frames.limit(id)
+    :places_used => _ = frames.places_used(id)
   }
 }
 

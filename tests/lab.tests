@@ -1,5 +1,5 @@
 // Small pipelines that the other tests share. A frame is just its own number.
-import framegc { Collector, Graph, Input, Pattern, Stage, StageId }
+import framegc { Collector, Graph, Input, Limit, Pattern, Stage, StageId }
 
 // Denoise reads one frame on each side, and thumbnails read every fourth frame of denoise.
 pub data Lab { frames: Collector<Int>, scan: StageId, denoise: StageId, thumbnails: StageId }
@@ -27,6 +27,22 @@ pub fn Pipe.new(source_name: Str, sink_name: Str, end: Int = 10) -> Pipe {
 pub fn Pipe.picture(end: Int = 10) -> Pipe { Pipe.new("scan", "archive", end) }
 
 pub fn Pipe.sound() -> Pipe { Pipe.new("sound", "mix") }
+
+// Scan is on demand, and archive reads it at each of ten steps.
+pub data Reel { graph: Graph, scan: StageId, archive: StageId }
+
+pub fn Reel.new(
+  scan_limit: Limit? = none,
+  archive_limit: Limit? = none,
+  pattern: Pattern = Pattern {},
+) -> Reel {
+  var graph = Graph.new()
+  scan = graph.add(Stage { name: "scan", work: :on_demand, end: 10, limit: scan_limit })
+  inputs: List<Input> = [Input { source: scan, pattern }]
+  archive =
+    graph.add(Stage { name: "archive", work: :every_step, inputs, end: 10, limit: archive_limit })
+  Reel { graph, scan, archive }
+}
 
 // Does at most `count` of a stage's steps, and returns them.
 pub fn run(

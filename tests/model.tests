@@ -8,10 +8,13 @@ pub data ModelStage {
   inputs: List<ModelInput>,
   next: Int,
   end: Int,
+  limit: Int?,
   running: Set<Int> = Set(),
   canceled: Set<Int> = Set(),
   held: Map<Int, Int> = Map(),  // The size of each frame in memory.
 }
+
+pub fn ModelStage.places(self) -> Int { @running.size + @held.size }
 
 // A stage and a frame number.
 pub type Frame = (Size, Int)
@@ -66,6 +69,16 @@ pub fn Model.is_coming(self, frame: Frame) -> Bool {
   (source, number) = frame
   stage = @stages[source]
   stage.running.has(number) or stage.next <= number < stage.end
+}
+
+// A waiting stage has all the frames that it's waiting for.
+pub type ModelStart = started(Int) | waiting(List<Frame>) | full | done
+
+pub fn Model.would_start(self, index: Size, requests: Requests) -> ModelStart {
+  step = @wanted_steps(index, requests).min() else return :done
+  missing = @window(index, step).filter(frame => @is_coming(frame))
+  if not missing.is_empty() { return :waiting(missing) }
+  if @stages[index].limit == @stages[index].places() { :full } else { :started(step) }
 }
 
 // Returns the frames that are freed and the steps that are newly canceled, both sorted.

@@ -46,7 +46,7 @@ fn work(lab: Lab, stage: StageId) {
   loop {
     match Floor.start(stage) {
       :done => return
-      :waiting(_) => _ = tasks.sleep(5ms)
+      :waiting(_) | :full => _ = tasks.sleep(5ms)
       :started(step) => {
         _ = tasks.sleep(Duration.from_ms(Sim.below(20)))
         expect Floor.read_window(stage, step) == window(lab, stage, step)

@@ -1,0 +1,53 @@
+// How a stage's places are taken and released.
+import framegc { Collector, FrameId }
+
+import ./lab { Reel, collect_from, run }
+
+test "a delivery passes its place on to its frame, which keeps it until it's collected" {
+  Reel { graph, scan, archive } = Reel.new(scan_limit: 3)
+  var frames = Collector<Int>.new(graph)
+  for step in 0..3 { expect frames.start(scan) == :started(step) }
+  for step in 0..2 { expect frames.deliver(scan, step, step, 50) == :stored }
+  expect frames.start(scan) == :full
+  expect frames.places_used(scan) == 3 and frames.next_step(scan) == 3
+
+  expect frames.start(archive) == :started(0)
+  frames.finish(archive, 0)
+  expect frames.start(scan) == :full
+  expect collect_from(edit frames, scan) == [0]
+  expect frames.start(scan) == :started(3)
+}
+
+test "a canceled step keeps its place, and a full answer passes over nothing" {
+  Reel { graph, scan, archive } = Reel.new(scan_limit: 1)
+  var frames = Collector<Int>.new(graph)
+  expect frames.start(scan) == :started(0)
+  frames.advance(archive, 5)
+  expect frames.collect().canceled == [FrameId { stage: scan, number: 0 }]
+  expect frames.start(scan) == :full
+
+  frames.advance(scan, 2)
+  frames.finish(scan, 0)
+  expect frames.start(scan) == :started(5)
+}
+
+test "waiting and done come before full" {
+  Reel { graph, scan, archive } = Reel.new(archive_limit: 0)
+  var frames = Collector<Int>.new(graph)
+  expect frames.start(archive) == :waiting(FrameId { stage: scan, number: 0 })
+  expect run(edit frames, scan, 1, bytes: 50) == [0]
+  expect frames.start(archive) == :full
+
+  frames.end_at(archive, 0)
+  expect frames.start(archive) == :done
+}
+
+test "a stage has no limit by default, and may have the largest Int" {
+  Reel { graph, scan, archive } = Reel.new(scan_limit: Int.max_value())
+  var frames = Collector<Int>.new(graph)
+  expect frames.limit(scan) == Int.max_value() and frames.limit(archive) is none
+  for stage in [scan, archive] {
+    expect run(edit frames, stage, 10).size == 10
+    expect frames.places_used(stage) == 10
+  }
+}
