@@ -17,7 +17,13 @@ pub type Start =
   | done              // The stage will never start another step, though some may still be running.
 
 // A call that's refused changes nothing.
-pub type Refusal = takes_back_progress | not_running | outside_pattern | not_ready | too_many_bytes
+pub type Refusal =
+  | takes_back_progress
+  | not_running
+  | outside_pattern
+  | not_ready
+  | too_many_bytes
+  | below_places_used
 
 Refusal is Shown {
   fn text(self) -> Text {
@@ -27,6 +33,7 @@ Refusal is Shown {
       :outside_pattern => "none of the stage's remaining steps may ask for that frame"
       :not_ready => "that frame hasn't been delivered yet"
       :too_many_bytes => "the sizes of the frames would add up to more than an Int can hold"
+      :below_places_used => "the stage is using more places than that limit allows"
     }
   }
 }
@@ -101,7 +108,7 @@ pub type Collector<T: Owned> {
     if stream.limit is some(limit) { stream.places(@needs.nodes[stage]) <= limit }
   }
 
-  claim every method {
+  claim every method except [set_limit] {
     every stage, stream in old @streams {
       stage < @streams.size and @streams[stage].limit == stream.limit
     }

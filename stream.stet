@@ -63,6 +63,8 @@ internal fn Stream.store(edit self, number: Number, take held: Held<T>) {
   _ = @frames.put(number, held)
 }
 
+pub fn Stream.set_limit(edit self, limit: Limit?) { @limit = limit }
+
 pub fn Stream.end_step(edit self, step: Number) { @canceled.swap_remove(step) }
 
 // Moves the frames in `spans` that nobody could ask for to `freed`, and takes their sizes off

@@ -56,7 +56,7 @@ test "it agrees on stages with limits" (seed: Int) {
 fn compare(shape: Shape, seed: Int, calls: Int) {
   var rng = random.new(seed)
   var pair = random_pair(edit rng, shape)
-  for _ in 0..calls { pair.act(edit rng) }
+  for _ in 0..calls { pair.act(edit rng, shape) }
 
   // Once every stage has ended, nothing is left.
   for index in 0..pair.ids.size {
@@ -74,7 +74,7 @@ test "no stage is ever allowed to ask for a frame that was freed earlier" (seed:
   var rng = random.new(seed)
   var pair = random_pair(edit rng, Shape {})
   for _ in 0..120 {
-    pair.act(edit rng)
+    pair.act(edit rng, Shape {})
     for (source, number) in pair.freed {
       for id in pair.ids {
         expect pair.real.get(id, pair.ids[source], number) fails :outside_pattern
@@ -139,11 +139,15 @@ fn real_input(input: ModelInput, ids: [StageId]) -> Input {
   Input { source: ids[source], pattern: Pattern { stride, offset, before, after } }
 }
 
-fn Pair.act(edit self, edit rng: Rng) {
+fn Pair.act(edit self, edit rng: Rng, shape: Shape) {
   index = rng.below(@ids.size)
   stage = copy @model.stages[index]
   origin = @origins[index]
   step = rng.choice(stage.running.keys()) else min(origin + rng.below(8), endless)
+  if not shape.limits.is_empty() and rng.below(12) == 0 {
+    @set_limit(index, random_limit(edit rng, shape))
+  }
+
   match rng.below(40) {
     0..=15 => @start(index)
     16..=26 => @finish(index, step, rng.below(4))
@@ -211,6 +215,15 @@ fn Pair.end_at(edit self, index: Size, end: Int) {
   } else {
     @real.end_at(@ids[index], end)
     @model.stages[index].end = end
+  }
+}
+
+fn Pair.set_limit(edit self, index: Size, limit: Limit?) {
+  if limit is some(most) and most < @model.stages[index].places() {
+    expect @real.set_limit(@ids[index], limit) fails :below_places_used
+  } else {
+    @real.set_limit(@ids[index], limit)
+    @model.stages[index].limit = limit
   }
 }
 

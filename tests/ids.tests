@@ -88,6 +88,7 @@ type Use =
   | end_at
   | limit
   | places_used
+  | set_limit
 
 // Gives `id` to the graph or its collector. Where a call has another id, that's `other`.
 fn give(graph: Graph, use: Use, id: StageId, other: StageId) {
@@ -107,6 +108,7 @@ fn give(graph: Graph, use: Use, id: StageId, other: StageId) {
     :end_at => frames.end_at(id, 0) catch _ {}
     :limit => _ = frames.limit(id)
     :places_used => _ = frames.places_used(id)
+    :set_limit => frames.set_limit(id, none) catch _ {}
   }
 }
 

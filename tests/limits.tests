@@ -51,3 +51,19 @@ test "a stage has no limit by default, and may have the largest Int" {
     expect frames.places_used(stage) == 10
   }
 }
+
+test "a limit can be changed in one collector, but not to below the places in use" {
+  Reel { graph, scan, .. } = Reel.new(scan_limit: 3)
+  earlier = Collector<Int>.new(graph)
+  var frames = Collector<Int>.new(graph)
+  for step in 0..2 { expect frames.start(scan) == :started(step) }
+  frames.deliver(scan, 0, 0, 50).or_fail()
+  expect frames.set_limit(scan, 1) fails :below_places_used
+  expect frames.limit(scan) == 3
+
+  frames.set_limit(scan, 2)
+  expect frames.start(scan) == :full
+  frames.set_limit(scan, none)
+  expect frames.start(scan) == :started(2)
+  expect earlier.limit(scan) == 3 and Collector<Int>.new(graph).limit(scan) == 3
+}
