@@ -1,5 +1,5 @@
 // Holds a pipeline's frames, and tells its stages which steps to do.
-part holdings, limits, proofs/collector
+part holdings, holdup, limits, proofs/collector
 
 import sorted { Entry }
 
@@ -231,16 +231,25 @@ pub fn Collector.start(edit self, stage: StageId) -> Start {
   claim result is :started(_) or identical(self, old self)
 
   @check_id(stage)
+  answer = @would_start(stage)
+  :started(step) = answer else return answer
+  passed_over = @needs.start(stage.index, step)
+  @suspects.add_input(@needs, stage.index, passed_over)
+  proof watched_and_needed(old @suspects, old @needs)
+  proof watch_is_kept(@suspects, @needs, old @suspects, old @needs)
+  :started(step)
+}
+
+// Returns what `start` would answer now.
+fn Collector.would_start(self, stage: StageId) -> Start {
+  require stage.index < @needs.nodes.size
+
   step = @next_step(stage) else return :done
   if @needs.missing_input(stage.index, step) is some((source, number)) {
     return :waiting(FrameId { stage: source, number })
   }
 
   if @limit(stage) is some(limit) and @places_used(stage) >= limit { return :full }
-  passed_over = @needs.start(stage.index, step)
-  @suspects.add_input(@needs, stage.index, passed_over)
-  proof watched_and_needed(old @suspects, old @needs)
-  proof watch_is_kept(@suspects, @needs, old @suspects, old @needs)
   :started(step)
 }
 

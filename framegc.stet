@@ -31,3 +31,5 @@ pub type Delivery<T: Owned> = collector.Delivery<T>
 pub type Freed<T: Owned> = stream.Freed<T>
 pub type Collection<T: Owned> = collector.Collection<T>
 pub type Holding = collector.Holding
+pub type NamedStage = collector.NamedStage
+pub type Holdup = collector.Holdup

@@ -337,12 +337,31 @@ pub fn Needs.missing_input(self, stage: Size, step: Number) -> (StageId, Number)
   }
 
   for input in @nodes[stage].inputs {
-    window = input.pattern.window(step)
-    frame = @nodes[input.source.index].progress.next_open(window.start)
-    if frame < window.end { return (input.source, frame) }
+    if @missing_frame(input, step) is some(frame) { return (input.source, frame) }
   }
 
   none
+}
+
+// Returns the stages that have yet to deliver some of a step's input, perhaps with repeats.
+pub fn Needs.awaited_sources(self, stage: Size, step: Number) -> List<Size> {
+  require stage < @nodes.size
+
+  var sources = List<Size>()
+  for input in @nodes[stage].inputs {
+    if @missing_frame(input, step) is not none { sources.push(input.source.index) }
+  }
+
+  sources
+}
+
+// Returns the first frame of one input that a step has to wait for.
+fn Needs.missing_frame(self, input: Input, step: Number) -> Number? {
+  require input.source.index < @nodes.size
+
+  window = input.pattern.window(step)
+  frame = @nodes[input.source.index].progress.next_open(window.start)
+  if frame < window.end { frame } else { none }
 }
 
 // Sets `holders` to the stages that could still ask for a frame, with each one listed once.

@@ -2,7 +2,7 @@
 import sorted { SortedMap }
 
 import ./graph { Limit, StageId }
-import ./needs { Needs, Node }
+import ./needs { Needs, Node, Reader }
 import ./pattern { Number, Span, endless, includes }
 
 // Names a frame by the stage that makes it, and so also names the step that makes it.
@@ -66,6 +66,36 @@ internal fn Stream.store(edit self, number: Number, take held: Held<T>) {
 pub fn Stream.set_limit(edit self, limit: Limit?) { @limit = limit }
 
 pub fn Stream.end_step(edit self, step: Number) { @canceled.swap_remove(step) }
+
+// Whether the next collection would free any of the frames.
+pub fn Stream.has_unneeded(self, needs: Needs, stage: Size) -> Bool {
+  require stage < needs.nodes.size
+
+  for entry in @frames.iter() {
+    if needs.next_needed_frame(stage, entry.key) != entry.key { return true }
+  }
+
+  false
+}
+
+// Returns the stages that could ask for any of the frames, perhaps with repeats.
+pub fn Stream.holders(self, needs: Needs, stage: Size) -> List<Size> {
+  require stage < needs.nodes.size
+
+  needs.nodes[stage].readers
+    .filter(reader => @is_held_by(needs, reader))
+    .map(reader => reader.stage)
+}
+
+fn Stream.is_held_by(self, needs: Needs, reader: Reader) -> Bool {
+  require reader.stage < needs.nodes.size
+
+  for entry in @frames.iter() {
+    if needs.next_frame_for(reader, entry.key) == entry.key { return true }
+  }
+
+  false
+}
 
 // Moves the frames in `spans` that nobody could ask for to `freed`, and takes their sizes off
 // `held_bytes`.

@@ -89,6 +89,7 @@ type Use =
   | limit
   | places_used
   | set_limit
+  | holdup
 
 // Gives `id` to the graph or its collector. Where a call has another id, that's `other`.
 fn give(graph: Graph, use: Use, id: StageId, other: StageId) {
@@ -109,6 +110,7 @@ fn give(graph: Graph, use: Use, id: StageId, other: StageId) {
     :limit => _ = frames.limit(id)
     :places_used => _ = frames.places_used(id)
     :set_limit => frames.set_limit(id, none) catch _ {}
+    :holdup => _ = frames.holdup(id)
   }
 }
 

@@ -1,5 +1,5 @@
 // Small pipelines that the other tests share. A frame is just its own number.
-import framegc { Collector, Graph, Input, Limit, Pattern, Stage, StageId }
+import framegc { Collector, Graph, Input, Limit, NamedStage, Pattern, Stage, StageId }
 
 // Denoise reads one frame on each side, and thumbnails read every fourth frame of denoise.
 pub data Lab { frames: Collector<Int>, scan: StageId, denoise: StageId, thumbnails: StageId }
@@ -64,3 +64,5 @@ pub fn run(
 pub fn collect_from(edit frames: Collector<Int>, stage: StageId) -> List<Int> {
   frames.collect().freed.filter(freed => freed.stage == stage).map(freed => freed.frame)
 }
+
+pub fn named(stage: StageId, name: Str) -> NamedStage { NamedStage { stage, name } }

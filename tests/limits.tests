@@ -1,7 +1,7 @@
 // How a stage's places are taken and released.
 import framegc { Collector, FrameId }
 
-import ./lab { Reel, collect_from, run }
+import ./lab { Reel, collect_from, named, run }
 
 test "a delivery passes its place on to its frame, which keeps it until it's collected" {
   Reel { graph, scan, archive } = Reel.new(scan_limit: 3)
@@ -10,10 +10,12 @@ test "a delivery passes its place on to its frame, which keeps it until it's col
   for step in 0..2 { expect frames.deliver(scan, step, step, 50) == :stored }
   expect frames.start(scan) == :full
   expect frames.places_used(scan) == 3 and frames.next_step(scan) == 3
+  expect frames.holdup(scan) == :busy([named(scan, "scan"), named(archive, "archive")])
 
   expect frames.start(archive) == :started(0)
   frames.finish(archive, 0)
   expect frames.start(scan) == :full
+  expect frames.holdup(scan) == :collect
   expect collect_from(edit frames, scan) == [0]
   expect frames.start(scan) == :started(3)
 }
@@ -25,6 +27,7 @@ test "a canceled step keeps its place, and a full answer passes over nothing" {
   frames.advance(archive, 5)
   expect frames.collect().canceled == [FrameId { stage: scan, number: 0 }]
   expect frames.start(scan) == :full
+  expect frames.holdup(archive) == :busy([named(scan, "scan")])
 
   frames.advance(scan, 2)
   frames.finish(scan, 0)
@@ -37,9 +40,11 @@ test "waiting and done come before full" {
   expect frames.start(archive) == :waiting(FrameId { stage: scan, number: 0 })
   expect run(edit frames, scan, 1, bytes: 50) == [0]
   expect frames.start(archive) == :full
+  expect frames.holdup(archive) == :jammed([named(archive, "archive")])
 
   frames.end_at(archive, 0)
   expect frames.start(archive) == :done
+  expect frames.holdup(archive) == :finished
 }
 
 test "a stage has no limit by default, and may have the largest Int" {
