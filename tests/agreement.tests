@@ -1,7 +1,8 @@
 // Makes the same random calls on a collector and on the model, in random graphs.
-import framegc { Collector, FrameId, Graph, Input, Limit, Pattern, Stage, StageId, endless }
+import framegc { Collector, FrameId, Graph, Holdup, Input, Limit, Pattern, Stage, StageId, endless }
 import random { Rng }
 
+import ./lab { named }
 import ./model { Frame, Model, ModelInput, ModelStage }
 
 type Pair {
@@ -83,6 +84,90 @@ test "no stage is ever allowed to ask for a frame that was freed earlier" (seed:
   }
 }
 
+// Nor do these three rely on the model's idea of what holds a stage up.
+
+test "a jammed stage doesn't start, whatever the others start, end or collect" (seed: Int) {
+  set_time_limit(120s)
+  var rng = random.new(seed)
+  var pair = random_pair(edit rng, limited), jammed = List<StageId>()
+  for _ in 0..rng.below(60) { pair.act(edit rng, limited) }
+  for _ in 0..200 {
+    index = rng.below(pair.ids.size)
+    step = rng.choice(pair.model.stages[index].running.keys()) else 0
+    match rng.below(8) {
+      0..=3 => pair.start(index)
+      4 | 5 => pair.finish(index, step, 1)
+      6 => pair.finish(index, step, none)
+      else => pair.collect()
+    }
+
+    var trial = copy pair.real
+    for id in jammed { expect trial.start(id) is :waiting(_) | :full }
+    for id in pair.ids {
+      if pair.real.holdup(id) is :jammed(_) { jammed.push_unique(id) }
+    }
+  }
+}
+
+test "at a standstill, each stage that isn't done is jammed by some that are full" (seed: Int) {
+  set_time_limit(120s)
+  var rng = random.new(seed)
+  var pair = random_pair(edit rng, limited)
+  for _ in 0..rng.below(60) { pair.act(edit rng, limited) }
+  pair.run_to_standstill()
+  for id in pair.ids {
+    if pair.real.start(id) is :done {
+      expect pair.real.holdup(id) == :finished
+    } else {
+      :jammed(full) = pair.real.holdup(id) else panic("a stage that isn't done has to be jammed")
+      expect not full.is_empty()
+      for each in full { expect pair.real.start(each.stage) == :full }
+    }
+  }
+}
+
+test "raising the limits that each jam lists gets just the work done that no limits would" (
+  seed: Int,
+) {
+  set_time_limit(120s)
+  var rng = random.new(seed)
+  var pair = random_pair(edit rng, limited)
+  var unlimited = copy pair
+  for index in 0..pair.ids.size { unlimited.set_limit(index, none) }
+  unlimited.run_to_standstill()
+
+  pair.run_to_standstill()
+  for id in unlimited.ids {
+    while pair.real.holdup(id) is :jammed(full) {
+      for index, each in unlimited.ids {
+        if full.any(listed => listed.stage == each) {
+          pair.set_limit(index, pair.real.places_used(each) + 1)
+        }
+      }
+
+      pair.run_to_standstill()
+    }
+
+    expect pair.real.holdup(id) == :finished
+  }
+
+  expect pair.freed.sorted() == unlimited.freed.sorted()
+}
+
+// Has every step deliver a frame, until nothing can start, end or be freed.
+fn Pair.run_to_standstill(edit self) {
+  loop {
+    before = copy @model
+    for index in 0..@ids.size {
+      @start(index)
+      for step in @model.stages[index].running.keys() { @finish(index, step, 1) }
+    }
+
+    @collect()
+    if @model == before { return }
+  }
+}
+
 fn pick(edit rng: Rng, choices: [Int]) -> Int { choices[rng.below(choices.size)] }
 
 fn random_limit(edit rng: Rng, shape: Shape) -> Limit? {
@@ -159,6 +244,7 @@ fn Pair.act(edit self, edit rng: Rng, shape: Shape) {
     else => @collect()
   }
 
+  if not shape.limits.is_empty() { @check_holdup(rng.below(@ids.size)) }
   expect @real.held_bytes == @model.stages.sum(each => each.held.values().sum())
   for at, id in @ids {
     expect @real.limit(id) == @model.stages[at].limit
@@ -270,4 +356,15 @@ fn Pair.check_holdings(self) {
   holdings = @real.holdings()
   expect holdings.map(each => (each.name, (each.frames, each.bytes, each.sole_bytes))) == expected
   expect @real.top_holder() == holdings.first()
+}
+
+fn Pair.check_holdup(self, index: Size) {
+  expected: Holdup = match @model.holdup(index, @model.requests()) {
+    :finished => :finished
+    :collect => :collect
+    :busy(stages) => :busy(stages.map(each => named(@ids[each], "{each}")))
+    :jammed(stages) => :jammed(stages.map(each => named(@ids[each], "{each}")))
+  }
+
+  expect @real.holdup(@ids[index]) == expected
 }

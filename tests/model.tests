@@ -114,3 +114,40 @@ pub fn Model.holding(self, index: Size, requests: Requests) -> (Int, Int, Int) {
 
   (frames, bytes, sole_bytes)
 }
+
+pub type ModelHoldup = finished | collect | busy(List<Size>) | jammed(List<Size>)
+
+pub fn Model.holdup(self, index: Size, requests: Requests) -> ModelHoldup {
+  answers = List.filled_by(@stages.size, each => @would_start(each, requests))
+  if answers[index] is :done and @stages[index].running.is_empty() { return :finished }
+
+  // No chain of dependencies needs more links than there are stages.
+  all = List<Size>.filled_by(@stages.size, each => each)
+  var among: List<Size> = [index]
+  for _ in all {
+    among = all.filter(
+      other => among.any(each => each == other or @depends_on(each, answers[each], other, requests))
+    )
+  }
+
+  full = among.filter(each => answers[each] is :full)
+  var collected = copy self
+  (freed, _) = collected.collect()
+  if freed.any(frame => full.has(frame.0)) { return :collect }
+  busy = among.filter(each => @stages[each].running.size > 0 or answers[each] is :started(_))
+  if busy.is_empty() { :jammed(full) } else { :busy(busy) }
+}
+
+fn Model.depends_on(
+  self,
+  index: Size,
+  answer: ModelStart,
+  other: Size,
+  requests: Requests,
+) -> Bool {
+  match answer {
+    :waiting(missing) => missing.any(frame => frame.0 == other)
+    :full => @stages[index].held.any((number, _) => requests.by_stage[other].has((index, number)))
+    :started(_) | :done => false
+  }
+}

@@ -1,11 +1,21 @@
 // Several workers for each stage share one collector, and wait while they hold a step.
-import framegc { Start, StageId }
+import framegc { Holdup, Limit, Start, StageId }
 import sim
 import tasks
 
 import ./lab { Lab }
 
-shared port Floor = Shop { start, read_window, deliver, skip_thumbnail, held_bytes }
+shared port Floor = Shop {
+  start,
+  read_window,
+  deliver,
+  skip_thumbnail,
+  held_bytes,
+  set_limit,
+  holdup,
+  make_room,
+  limit,
+}
 
 type Shop { lab: Lab }
 
@@ -35,6 +45,18 @@ fn Shop.skip_thumbnail(edit self) {
 }
 
 fn Shop.held_bytes(self) -> Int { @lab.frames.held_bytes }
+
+fn Shop.limit(self, stage: StageId) -> Limit? { @lab.frames.limit(stage) }
+
+fn Shop.holdup(self, stage: StageId) -> Holdup { @lab.frames.holdup(stage) }
+
+fn Shop.set_limit(edit self, stage: StageId, limit: Limit) {
+  @lab.frames.set_limit(stage, limit) catch refusal { panic("{refusal}") }
+}
+
+fn Shop.make_room(edit self, stage: StageId) {
+  @set_limit(stage, @lab.frames.places_used(stage) + 1)
+}
 
 fn window(lab: Lab, stage: StageId, step: Int) -> List<Int> {
   if stage == lab.scan { return [] }
@@ -70,5 +92,31 @@ test "no worker loses its input while others finish, skip and collect"
     )
   })
 
+  expect Floor.held_bytes() == 0
+}
+
+// Gives each stage in a jam one more place, until the thumbnails are finished.
+fn clear_jams(lab: Lab) {
+  loop {
+    expect Floor.held_bytes() <= 500
+    match Floor.holdup(lab.thumbnails) {
+      :finished => return
+      :collect | :busy(_) => _ = tasks.sleep(3ms)
+      :jammed(full) => for each in full { Floor.make_room(each.stage) }
+    }
+  }
+}
+
+test "a watcher that clears the workers' jams raises no limit further than it has to"
+    with Floor = Shop { lab: Lab.new() } {
+  lab = Lab.new()
+  stages = [lab.scan, lab.scan, lab.denoise, lab.denoise, lab.thumbnails]
+  for stage in stages { Floor.set_limit(stage, 0) }
+  simulate(only: [], () => {
+    _ = tasks.all(() => tasks.map(stages, stage => work(lab, stage)), () => clear_jams(lab))
+  })
+
+  expect Floor.limit(lab.scan) == 3
+  expect Floor.limit(lab.denoise) == 1 and Floor.limit(lab.thumbnails) == 1
   expect Floor.held_bytes() == 0
 }
