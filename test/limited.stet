@@ -1,0 +1,95 @@
+// Times limits and `holdup` on long films and large graphs. A call that mustn't depend on a size is
+// compared with the same call on a small pipeline.
+import framegc { Collector, Graph, Holdup, Input, Limit, NamedStage, Pattern, Stage, StageId }
+
+const night = 12 * 60 * 60 * 24  // Twelve hours of film, at 24 frames a second.
+
+// This allows for a busy machine. Work that grows with the film costs thousands of times as much.
+const allowed_slowdown = 30
+
+data TooSlow { name: Text, small_ns: Int, large_ns: Int }
+data WrongAnswer { name: Text }
+
+data Pipeline { frames: Collector<Int>, scan: StageId, sink: StageId }
+
+// Puts `depth` on-demand stages between scan and a sink, each reading the one before at offsets of
+// 0 and 1. Scan then does all that it can, and the others do nothing.
+fn Pipeline.new(length: Int, limit: Limit?, depth: Int = 0) -> Pipeline {
+  var graph = Graph.new()
+  scan = graph.add(Stage { name: "scan", work: :on_demand, limit })
+  var source = scan
+  for _ in 0..depth {
+    inputs: List<Input> = [Input { source }, Input { source, pattern: Pattern { offset: 1 } }]
+    source = graph.add(Stage { name: "filter", work: :on_demand, inputs })
+  }
+
+  sink =
+    graph.add(Stage { name: "sink", work: :every_step, inputs: [Input { source }], end: length })
+  var frames = Collector<Int>.new(graph)
+  while frames.start(scan) is :started(step) { frames.deliver(scan, step, step, 1).or_fail() }
+  Pipeline { frames, scan, sink }
+}
+
+fn Pipeline.busy_sink(self) -> Holdup { :busy([NamedStage { stage: @sink, name: "sink" }]) }
+
+// Repeats a check for a tenth of a second, and returns the nanoseconds that each one took.
+fn time(name: Str, is_right: fn() -> Bool) -> Int {
+  start = Clock.monotonic()
+  var count = 0
+  while count == 0 or Clock.monotonic() - start < 100ms {
+    batch = count + 1
+    for _ in 0..batch {
+      if not is_right() { fail WrongAnswer { name } }
+    }
+
+    count += batch
+  }
+
+  nanoseconds = (Clock.monotonic() - start).micros() * 1000 / count
+  Console.print("{name}: {nanoseconds.with_commas()} ns")
+  nanoseconds
+}
+
+fn full_answer(held: Int) -> Int {
+  var lab = Pipeline.new(held + 1, limit: held)
+  time("starting a stage that's full with {held} frames", () => lab.frames.start(lab.scan) is :full)
+}
+
+fn stalled_sink(length: Int, held: Int) -> Int {
+  lab = Pipeline.new(length, limit: held)
+  time("asking about a stage that's full with {held} frames of {length}", () => {
+    lab.frames.holdup(lab.scan) == lab.busy_sink()
+  })
+}
+
+// The sink waits for scan's last step, so scan is involved. It isn't full, so its frames don't
+// count.
+fn stalled_scan(held: Int) -> Int {
+  var lab = Pipeline.new(held + 1, limit: held)
+  lab.frames.set_limit(lab.scan, none)
+  while lab.frames.start(lab.sink) is :started(_) {}
+  time("asking about stages with {held} frames and running steps, and no limit", () => {
+    lab.frames.holdup(lab.sink) is :busy(stages) and stages.size == 2
+  })
+}
+
+fn jam_behind(depth: Int) {
+  lab = Pipeline.new(night, 1, depth)
+  jam = Holdup.jammed([NamedStage { stage: lab.scan, name: "scan" }])
+  _ = time(
+    "finding a jam behind {depth} stages and 2^{depth} paths",
+    () => lab.frames.holdup(lab.sink) == jam,
+  )
+}
+
+fn compare(name: Str, small_ns: Int, large_ns: Int) {
+  if large_ns > (small_ns + 1) * allowed_slowdown { fail TooSlow { name, small_ns, large_ns } }
+}
+
+fn main() {
+  compare("a full answer", full_answer(8), full_answer(night))
+  compare("a stalled sink", stalled_sink(10, held: 8), stalled_sink(framegc.endless, held: 8))
+  compare("a stalled scan", stalled_scan(8), stalled_scan(night))
+  _ = stalled_sink(night + 1, held: night)
+  for depth in [60, 1000] { jam_behind(depth) }
+}
