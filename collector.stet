@@ -217,12 +217,13 @@ pub fn Collector.start(edit self, stage: StageId) -> Start {
   claim match result {
     :started(step) => before.wants_first(stage.index, step)
       and before.has_input_for(stage.index, step)
+      and (old self).has_place(stage.index)
       and @progress(stage).has_started((old self).progress(stage), step)
     :waiting(frame) => any step in 0..endless {
       before.wants_first(stage.index, step)
         and before.waits_for(stage.index, step, frame.stage.index, frame.number)
     }
-    :full => before.is_ready(stage.index) and not (old self).has_place(stage.index)
+    :full => (old self).is_full(stage.index)
     :done => every step in 0..endless { not before.is_wanted(stage.index, step) }
   }
 
@@ -243,6 +244,9 @@ pub fn Collector.start(edit self, stage: StageId) -> Start {
 // Returns what `start` would answer now.
 fn Collector.would_start(self, stage: StageId) -> Start {
   require stage.index < @needs.nodes.size
+  claim (result is :started(_)) == @can_start(stage.index)
+  claim (result is :full) == @is_full(stage.index)
+  claim (result is :done) == @needs.is_done(stage.index)
 
   step = @next_step(stage) else return :done
   if @needs.missing_input(stage.index, step) is some((source, number)) {

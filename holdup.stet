@@ -12,14 +12,109 @@ pub type Holdup =
   | busy(List<NamedStage>)    // These are involved, and have a running step or could start one.
   | jammed(List<NamedStage>)  // These are involved and full. Raise a limit, or give up some steps.
 
+spec fn Collector.depends_on(self, stage: Size, other: Size) -> Bool {
+  if @is_full(stage) {
+    any number in 0..endless {
+      @holds(stage, number) and @needs.may_ask(other, stage, number)
+    }
+  } else {
+    any step in 0..endless {
+      @needs.wants_first(stage, step) and @needs.awaits(stage, step, other)
+    }
+  }
+}
+
+// Whether no stage in a group depends on one outside it. A group has a flag for each stage.
+spec fn Collector.is_closed(self, group: [Bool]) -> Bool {
+  group.size == @streams.size and every stage in 0..group.size {
+    every other in 0..group.size {
+      if group[stage] and @depends_on(stage, other) { group[other] }
+    }
+  }
+}
+
+// Whether a stage is in the smallest closed group that has `first`.
+spec fn Collector.involves(self, first: Size, stage: Size) -> Bool {
+  first < @streams.size and stage < @streams.size and every group: List<Bool> {
+    if @is_closed(group) and group[first] { group[stage] }
+  }
+}
+
+spec fn Collector.has_running(self, stage: Size) -> Bool {
+  stage < @streams.size and any step: Number { @needs.nodes[stage].progress.is_running(step) }
+}
+
+spec fn Collector.has_work(self, stage: Size) -> Bool { @has_running(stage) or @can_start(stage) }
+
+spec fn Collector.has_unneeded(self, stage: Size) -> Bool {
+  any number in 0..endless {
+    @holds(stage, number) and not @needs.is_needed(stage, number)
+  }
+}
+
+spec fn lists(stages: [NamedStage], stage: Int) -> Bool {
+  any each in stages { each.stage.index == stage }
+}
+
+// Whether a list has the graph's own ids and names, in order and with no repeats.
+spec fn Collector.is_as_declared(self, stages: [NamedStage]) -> Bool {
+  (every each in stages {
+    @has_stage(each.stage) and each.name == @streams[each.stage.index].name
+  })
+    and every j in 0..stages.size {
+      every i in 0..j { stages[i].stage.index < stages[j].stage.index }
+    }
+}
+
 // Says what holds a stage up. It takes time for each frame of the full stages that are involved.
 pub fn Collector.holdup(self, stage: StageId) -> Holdup {
+  spec first = stage.index
+  spec is_finished = @needs.is_done(first) and not @has_running(first)
+  spec should_collect = any other: Size {
+    @involves(first, other) and @is_full(other) and @has_unneeded(other)
+  }
+
+  spec is_moving = any other: Size { @involves(first, other) and @has_work(other) }
+
+  claim @has_stage(stage)
+  claim match result {
+    :finished => is_finished
+    :collect => not is_finished and should_collect
+    :busy(_) => not is_finished and not should_collect and is_moving
+    :jammed(_) => not is_finished and not should_collect and not is_moving
+  }
+
+  claim if result is :busy(stages) {
+    @is_as_declared(stages) and every other: Size {
+      lists(stages, other) == (@involves(first, other) and @has_work(other))
+    }
+  }
+
+  claim if result is :jammed(stages) {
+    @is_as_declared(stages) and every other: Size {
+      lists(stages, other) == (@involves(first, other) and @is_full(other))
+    }
+  }
+
   @check_id(stage)
   if @next_step(stage) is none and not @is_busy(stage.index) { return :finished }
 
   is_involved = @find_involved(stage.index)
   var busy = List<NamedStage>(), full = List<NamedStage>()
   for index, node in @needs.nodes {
+    invariant @is_as_declared(busy) and @is_as_declared(full)
+    invariant every other: Size {
+      lists(busy, other) == (other < index and is_involved[other] and @has_work(other))
+    }
+
+    invariant every other: Size {
+      lists(full, other) == (other < index and is_involved[other] and @is_full(other))
+    }
+
+    invariant every other in 0..index {
+      not (is_involved[other] and @is_full(other) and @has_unneeded(other))
+    }
+
     if not is_involved[index] { continue }
     named = NamedStage { stage: node.id, name: @streams[index].name }
     if @is_busy(index) { busy.push(named) }
@@ -34,6 +129,7 @@ pub fn Collector.holdup(self, stage: StageId) -> Holdup {
 
 fn Collector.is_busy(self, stage: Size) -> Bool {
   require stage < @needs.nodes.size
+  claim result == @has_work(stage)
 
   node = @needs.nodes[stage]
   not node.progress.running.is_empty() or @would_start(node.id) is :started(_)
@@ -44,11 +140,25 @@ fn Collector.is_busy(self, stage: Size) -> Bool {
 fn Collector.find_involved(self, first: Size) -> List<Bool> {
   require first < @needs.nodes.size
   claim result.size == @needs.nodes.size
+  claim every stage, is_found in result { is_found == @involves(first, stage) }
 
   var is_involved = List.filled(@needs.nodes.size, false)
   var unvisited: List<Size> = [first]
   while unvisited.pop() is some(stage) {
     decreases (is_involved.count(is_found => not is_found), unvisited.size)
+    invariant is_involved.size == @needs.nodes.size
+    invariant every each in unvisited { each < @needs.nodes.size }
+    invariant is_involved[first] or unvisited.has(first)
+    invariant every each in unvisited { @involves(first, each) }
+    invariant every each, is_found in is_involved {
+      if is_found { @involves(first, each) }
+    }
+
+    invariant every each, is_found in is_involved {
+      every other in 0..is_involved.size {
+        if is_found and @depends_on(each, other) { is_involved[other] or unvisited.has(other) }
+      }
+    }
 
     if is_involved[stage] { continue }
     is_involved[stage] = true
@@ -61,6 +171,8 @@ fn Collector.find_involved(self, first: Size) -> List<Bool> {
 // Returns the stages that one depends on directly.
 fn Collector.dependencies(self, stage: Size) -> List<Size> {
   require stage < @needs.nodes.size
+  claim every other in result { other < @needs.nodes.size }
+  claim every other: Size { result.has(other) == @depends_on(stage, other) }
 
   match @would_start(@needs.nodes[stage].id) {
     :waiting(_) => @needs.awaited_sources(stage, @needs.next_wanted_step(stage, 0))

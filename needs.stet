@@ -121,6 +121,15 @@ pub spec fn Needs.is_ready(self, stage: Size) -> Bool {
   any step in 0..endless { @wants_first(stage, step) and @has_input_for(stage, step) }
 }
 
+pub spec fn Needs.is_done(self, stage: Int) -> Bool {
+  every step in 0..endless { not @is_wanted(stage, step) }
+}
+
+// Whether a source has yet to deliver some of a step's input.
+pub spec fn Needs.awaits(self, stage: Size, step: Int, source: Size) -> Bool {
+  any frame in 0..endless { @waits_for(stage, step, source, frame) }
+}
+
 // Whether every other stage is as it was.
 pub spec fn Needs.changes_only(self, before: Needs, stage: Int) -> Bool {
   @nodes.size == before.nodes.size
@@ -346,18 +355,37 @@ pub fn Needs.missing_input(self, stage: Size, step: Number) -> (StageId, Number)
 // Returns the stages that have yet to deliver some of a step's input, perhaps with repeats.
 pub fn Needs.awaited_sources(self, stage: Size, step: Number) -> List<Size> {
   require stage < @nodes.size
+  claim every source in result { source < @nodes.size }
+  claim every source: Size { result.has(source) == @awaits(stage, step, source) }
 
   var sources = List<Size>()
-  for input in @nodes[stage].inputs {
+  for at, input in @nodes[stage].inputs {
+    invariant every each in @nodes[stage].inputs[..at] {
+      every frame in 0..endless {
+        if @is_missing(each, step, frame) { sources.has(each.source.index) }
+      }
+    }
+
     if @missing_frame(input, step) is not none { sources.push(input.source.index) }
   }
 
   sources
 }
 
+spec fn Needs.is_missing(self, input: Input, step: Int, frame: Int) -> Bool {
+  input.source.index < @nodes.size
+    and @nodes[input.source.index].progress.is_open(frame)
+    and input.pattern.covers(step, frame)
+}
+
 // Returns the first frame of one input that a step has to wait for.
 fn Needs.missing_frame(self, input: Input, step: Number) -> Number? {
   require input.source.index < @nodes.size
+  claim if result is some(frame) {
+    frame < endless and @is_missing(input, step, frame)
+  } else {
+    every frame in 0..endless { not @is_missing(input, step, frame) }
+  }
 
   window = input.pattern.window(step)
   frame = @nodes[input.source.index].progress.next_open(window.start)

@@ -1,6 +1,6 @@
 // The harms that a pipeline must never meet, whatever calls it makes and however many.
 import ./collector { Collector }
-import ./graph { StageId }
+import ./graph { Limit, StageId }
 import ./pattern { Number, endless }
 
 pub type Call =
@@ -9,6 +9,7 @@ pub type Call =
   | finish(StageId, Number)
   | advance(StageId, Number)
   | end_at(StageId, Number)
+  | set_limit(StageId, Limit?)
   | collect
 
 fn make(edit frames: Collector<Int>, call: Call) {
@@ -30,6 +31,7 @@ fn make(edit frames: Collector<Int>, call: Call) {
     :finish(stage, step) => frames.finish(stage, step) catch _ {}
     :advance(stage, step) => frames.advance(stage, step) catch _ {}
     :end_at(stage, end) => frames.end_at(stage, end) catch _ {}
+    :set_limit(stage, limit) => frames.set_limit(stage, limit) catch _ {}
     :collect => _ = frames.collect()
   }
 }

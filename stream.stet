@@ -20,6 +20,7 @@ pub type Stream<T: Owned> {
   pub readonly limit: Limit?,
 }
   claim @frames.is_valid()
+  claim not @frames.has(endless)
 
 pub spec fn Stream.bytes(self) -> Int {
   claim result >= 0
@@ -52,7 +53,7 @@ pub fn Stream.new(take name: Text, limit: Limit?) -> Stream<T> {
 }
 
 internal fn Stream.store(edit self, number: Number, take held: Held<T>) {
-  proved require not @frames.has(number)
+  proved require number < endless and not @frames.has(number)
   claim @bytes() == (old self).bytes() + old held.bytes
   claim every other: Number {
     identical(@frames.get(other), if other == number { old held } else { (old @frames).get(other) })
@@ -70,6 +71,8 @@ pub fn Stream.end_step(edit self, step: Number) { @canceled.swap_remove(step) }
 // Whether the next collection would free any of the frames.
 pub fn Stream.has_unneeded(self, needs: Needs, stage: Size) -> Bool {
   require stage < needs.nodes.size
+  claim result
+    == any number in 0..endless { @frames.has(number) and not needs.is_needed(stage, number) }
 
   for entry in @frames.iter() {
     if needs.next_needed_frame(stage, entry.key) != entry.key { return true }
@@ -81,14 +84,37 @@ pub fn Stream.has_unneeded(self, needs: Needs, stage: Size) -> Bool {
 // Returns the stages that could ask for any of the frames, perhaps with repeats.
 pub fn Stream.holders(self, needs: Needs, stage: Size) -> List<Size> {
   require stage < needs.nodes.size
+  claim every holder in result { holder < needs.nodes.size }
+  claim every holder: Size {
+    result.has(holder)
+      == any number in 0..endless { @frames.has(number) and needs.may_ask(holder, stage, number) }
+  }
 
-  needs.nodes[stage].readers
-    .filter(reader => @is_held_by(needs, reader))
-    .map(reader => reader.stage)
+  var holders = List<Size>()
+  readers = needs.nodes[stage].readers
+  for at, reader in readers {
+    invariant every holder in holders {
+      any number in 0..endless { @frames.has(number) and needs.may_ask(holder, stage, number) }
+    }
+
+    invariant every i in 0..at {
+      every number in 0..endless {
+        if @frames.has(number) and needs.could_ask(readers[i], number) {
+          holders.has(readers[i].stage)
+        }
+      }
+    }
+
+    if @is_held_by(needs, reader) { holders.push(reader.stage) }
+  }
+
+  holders
 }
 
 fn Stream.is_held_by(self, needs: Needs, reader: Reader) -> Bool {
   require reader.stage < needs.nodes.size
+  claim result
+    == any number in 0..endless { @frames.has(number) and needs.could_ask(reader, number) }
 
   for entry in @frames.iter() {
     if needs.next_frame_for(reader, entry.key) == entry.key { return true }
