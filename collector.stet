@@ -1,10 +1,10 @@
 // Holds a pipeline's frames, and tells its stages which steps to do.
-part holdings, holdup, limits, proofs/collector
+part holdings, holdup, limits, proofs/collector, proofs/jams
 
 import sorted { Entry }
 
 import ./graph { Graph, Limit, StageId }
-import ./needs { Needs, Reader }
+import ./needs { Needs, Reader, stays_live }
 import ./pattern { Number, Span, endless }
 import ./progress { Progress }
 import ./stream { FrameId, Freed, Held, Stream, times_canceled, times_freed }
@@ -102,6 +102,9 @@ pub type Collector<T: Owned> {
       }
     }
   }
+
+  // A running step has all of its input that will ever exist.
+  claim @needs.runs_only_with_input()
 
   // A stage never uses more places than its limit.
   claim every stage, stream in @streams {
@@ -318,6 +321,10 @@ pub fn Collector.deliver(
     }
   }
 
+  claim every source, stream in @streams {
+    source == stage.index or identical(stream.frames, (old @streams)[source].frames)
+  }
+
   @check_id(stage)
   total = @held_bytes.checked_add(bytes) else return :refused(:too_many_bytes, frame)
   @finish(stage, step) catch reason { return :refused(reason, frame) }
@@ -411,6 +418,7 @@ pub fn Collector.collect(edit self) -> Collection<T> {
   }
 
   claim @has_stages_of(result)
+  claim spares_needed_streams(@needs, old @streams, @streams)
 
   var collection = Collection<T> { freed: [], canceled: [] }
 
@@ -421,6 +429,7 @@ pub fn Collector.collect(edit self) -> Collection<T> {
     invariant hands_back(@needs, old @streams, @streams, collection.freed)
     invariant reports(old @streams, @streams, collection.canceled)
     invariant @has_stages_of(collection)
+    invariant spares_needed_streams(@needs, old @streams, @streams)
 
     if @collect_stage(edit collection, proof_only(old @streams)) is none { break }
   }
@@ -444,6 +453,7 @@ fn Collector.collect_stage(
   claim hands_back(@needs, first, @streams, collection.freed)
   claim reports(first, @streams, collection.canceled)
   claim if (old self).has_stages_of(old collection) { @has_stages_of(collection) }
+  claim spares_needed_streams(@needs, old @streams, @streams)
 
   stage = try @suspects.pop(edit @spans)
   @streams[stage].free_unneeded(@needs, stage, @spans, edit collection.freed, edit @held_bytes)

@@ -84,6 +84,7 @@ pub fn Collector.holdup(self, stage: StageId) -> Holdup {
     :jammed(_) => not is_finished and not should_collect and not is_moving
   }
 
+  claim if result is :jammed(_) { @is_jammed(first) }
   claim if result is :busy(stages) {
     @is_as_declared(stages) and every other: Size {
       lists(stages, other) == (@involves(first, other) and @has_work(other))
@@ -124,6 +125,7 @@ pub fn Collector.holdup(self, stage: StageId) -> Holdup {
     }
   }
 
+  prove if busy.is_empty() { @is_stuck(is_involved) and is_involved[first] }
   if busy.is_empty() { :jammed(full) } else { :busy(busy) }
 }
 
@@ -140,6 +142,7 @@ fn Collector.is_busy(self, stage: Size) -> Bool {
 fn Collector.find_involved(self, first: Size) -> List<Bool> {
   require first < @needs.nodes.size
   claim result.size == @needs.nodes.size
+  claim @is_closed(result) and result[first]
   claim every stage, is_found in result { is_found == @involves(first, stage) }
 
   var is_involved = List.filled(@needs.nodes.size, false)

@@ -116,6 +116,14 @@ pub spec fn Needs.has_input_for(self, stage: Size, step: Int) -> Bool {
   }
 }
 
+pub spec fn Needs.runs_only_with_input(self) -> Bool {
+  every stage, node in @nodes {
+    every step in 0..endless {
+      if node.progress.is_running(step) { @has_input_for(stage, step) }
+    }
+  }
+}
+
 // Whether a stage has a next step, and all the input for it.
 pub spec fn Needs.is_ready(self, stage: Size) -> Bool {
   any step in 0..endless { @wants_first(stage, step) and @has_input_for(stage, step) }

@@ -1,5 +1,5 @@
 // The harms that a pipeline must never meet, whatever calls it makes and however many.
-import ./collector { Collector }
+import ./collector { Collector, stays_jammed }
 import ./graph { Limit, StageId }
 import ./pattern { Number, endless }
 
@@ -24,6 +24,9 @@ fn make(edit frames: Collector<Int>, call: Call) {
       }
     }
   }
+
+  claim call is :set_limit(_, _) | :advance(_, _) | :end_at(_, _)
+    or frames.has_only_worked(old frames)
 
   match call {
     :start(stage) => _ = frames.start(stage)
@@ -87,6 +90,23 @@ pub fn no_freed_frame_is_missed(
   }
 
   true
+}
+
+// A jammed stage can't start until a limit is changed or some steps are given up.
+pub fn no_jam_clears_by_itself(edit frames: Collector<Int>, stage: StageId, calls: [Call]) -> Bool {
+  claim result
+
+  if frames.holdup(stage) is not :jammed(_) { return true }
+  for call in calls {
+    invariant frames.is_jammed(stage.index)
+
+    if call is :set_limit(_, _) | :advance(_, _) | :end_at(_, _) { return true }
+    spec before = frames
+    make(edit frames, call)
+    proof stays_jammed(before, frames, stage.index)
+  }
+
+  frames.start(stage) is not :started(_)
 }
 
 // The check that each call makes of its ids passes any that belongs to the graph.

@@ -30,6 +30,12 @@ pub spec fn Stream.bytes(self) -> Int {
 
 pub spec fn Stream.places(self, node: Node) -> Int { node.progress.running.size + @frames.size }
 
+pub spec fn Stream.is_all_needed(self, needs: Needs, stage: Int) -> Bool {
+  every number in 0..endless {
+    if @frames.has(number) { needs.is_needed(stage, number) }
+  }
+}
+
 pub spec fn Stream.holds_frame(self, number: Number, frame: T) -> Bool {
   @frames.get(number) is some(held) and identical(held.frame, frame)
 }
@@ -71,8 +77,7 @@ pub fn Stream.end_step(edit self, step: Number) { @canceled.swap_remove(step) }
 // Whether the next collection would free any of the frames.
 pub fn Stream.has_unneeded(self, needs: Needs, stage: Size) -> Bool {
   require stage < needs.nodes.size
-  claim result
-    == any number in 0..endless { @frames.has(number) and not needs.is_needed(stage, number) }
+  claim result == not @is_all_needed(needs, stage)
 
   for entry in @frames.iter() {
     if needs.next_needed_frame(stage, entry.key) != entry.key { return true }
@@ -143,6 +148,7 @@ internal fn Stream.free_unneeded(
   claim held_bytes - @bytes() == old held_bytes - before.bytes()
   claim identical(@canceled, before.canceled)
   claim every each in freed[old freed.size..] { needs.has_stage(each.stage) }
+  claim if before.is_all_needed(needs, stage) { identical(@frames, before.frames) }
 
   for at, span in spans {
     invariant @has_freed(before, needs, stage, spans[..at])

@@ -46,6 +46,17 @@ proof fn hands_back_more<T: Owned>(
   claim hands_back(needs, first, after, freed)
 }
 
+// Whether each stream that had nothing to free has its frames just as they were.
+spec fn spares_needed_streams<T: Owned>(
+  needs: Needs,
+  first: [Stream<T>],
+  streams: [Stream<T>],
+) -> Bool {
+  streams.size == first.size and every stage, stream in first {
+    if stream.is_all_needed(needs, stage) { identical(streams[stage].frames, stream.frames) }
+  }
+}
+
 // Whether `canceled` lists each step that has been marked as canceled, once, and no mark is lost.
 spec fn reports<T: Owned>(first: [Stream<T>], streams: [Stream<T>], canceled: [FrameId]) -> Bool {
   streams.size == first.size and every stage: Size {

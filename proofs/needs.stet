@@ -38,3 +38,35 @@ proof fn was_needed(before: Needs, after: Needs, source: Size, frame: Number) {
     if after.is_needed(reader.stage, step) { was_needed(before, after, reader.stage, step) }
   }
 }
+
+// Whether steps have only started or finished, and none that was wanted has been given up.
+pub spec fn Needs.gives_nothing_up(self, before: Needs) -> Bool {
+  @follows(before) and every stage, node in @nodes {
+    every step in 0..endless {
+      if before.is_wanted(stage, step) { node.progress.is_open(step) }
+    }
+  }
+}
+
+// A step stays wanted until it starts, since the steps that want its frame can't start before it.
+pub proof fn stays_live(before: Needs, after: Needs, stage: Size, step: Number) {
+  require after.gives_nothing_up(before), before.runs_only_with_input()
+  decreases before.nodes.size - stage
+  claim if before.is_wanted(stage, step) { after.is_live(stage, step) }
+
+  if before.is_wanted(stage, step) {
+    prove every reader in before.nodes[stage].readers {
+      every later in 0..endless {
+        if before.is_live(reader.stage, later) and reader.pattern.covers(later, step) {
+          after.is_live(reader.stage, later)
+        }
+      }
+    } by {
+      prove if reader.pattern.covers(later, step) {
+        before.waits_for(reader.stage, later, stage, step)
+      }
+
+      stays_live(before, after, reader.stage, later)
+    }
+  }
+}
