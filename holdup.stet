@@ -52,6 +52,11 @@ spec fn Collector.has_unneeded(self, stage: Size) -> Bool {
   }
 }
 
+// Whether nothing anywhere can start, end or be freed.
+internal spec fn Collector.is_at_standstill(self) -> Bool {
+  every stage in 0..@streams.size { not @has_work(stage) and not @has_unneeded(stage) }
+}
+
 spec fn lists(stages: [NamedStage], stage: Int) -> Bool {
   any each in stages { each.stage.index == stage }
 }
@@ -84,7 +89,7 @@ pub fn Collector.holdup(self, stage: StageId) -> Holdup {
     :jammed(_) => not is_finished and not should_collect and not is_moving
   }
 
-  claim if result is :jammed(_) { @is_jammed(first) }
+  claim if result is :jammed(stages) { @is_jammed(first) and not stages.is_empty() }
   claim if result is :busy(stages) {
     @is_as_declared(stages) and every other: Size {
       lists(stages, other) == (@involves(first, other) and @has_work(other))
@@ -126,6 +131,7 @@ pub fn Collector.holdup(self, stage: StageId) -> Holdup {
   }
 
   prove if busy.is_empty() { @is_stuck(is_involved) and is_involved[first] }
+  prove if busy.is_empty() { not full.is_empty() } by { has_full_member(self, is_involved, first) }
   if busy.is_empty() { :jammed(full) } else { :busy(busy) }
 }
 

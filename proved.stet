@@ -109,6 +109,14 @@ pub fn no_jam_clears_by_itself(edit frames: Collector<Int>, stage: StageId, call
   frames.start(stage) is not :started(_)
 }
 
+// A night never hangs with no word why. When nothing can start, end or be freed, each stage that
+// isn't done is jammed, and has a limit to raise.
+pub fn no_standstill_goes_unexplained(frames: Collector<Int>, stage: StageId) -> Bool {
+  claim if frames.is_at_standstill() { result }
+
+  frames.next_step(stage) is none or (frames.holdup(stage) is :jammed(full) and not full.is_empty())
+}
+
 // The check that each call makes of its ids passes any that belongs to the graph.
 pub fn no_own_id_is_rejected(frames: Collector<Int>, id: StageId) {
   proved require frames.has_stage(id)

@@ -1,4 +1,4 @@
-// Why a jam lasts.
+// Why a jam lasts, and always has a full stage.
 //
 // The stages that are involved in a jam depend only on each other, and none can start or end a
 // step. Whatever the other stages start or end, those still want the same steps. So they wait for
@@ -135,4 +135,44 @@ proof fn stays_idle<T: Owned>(
       needs.needed_is_as_declared(after.needs, stage, number)
     }
   }
+}
+
+// A waiting stage waits for an earlier one that isn't done, and the earliest has to be full.
+proof fn has_full_member<T: Owned>(collector: Collector<T>, group: [Bool], stage: Size) {
+  require collector.is_stuck(group),
+    stage < group.size,
+    group[stage],
+    not collector.needs.is_done(stage)
+  decreases stage
+  claim any member in 0..group.size { group[member] and collector.is_full(member) }
+
+  has_first_wanted(collector.needs, stage, endless)
+  prove every step in 0..endless {
+    every source: Size {
+      every frame in 0..endless {
+        if collector.needs.wants_first(stage, step)
+            and collector.needs.waits_for(stage, step, source, frame) {
+          any member in 0..group.size { group[member] and collector.is_full(member) }
+        }
+      }
+    }
+  } by {
+    if collector.needs.wants_first(stage, step)
+        and collector.needs.waits_for(stage, step, source, frame) {
+      prove collector.depends_on(stage, source)
+      prove collector.needs.may_ask(stage, source, frame)
+      needs.needed_is_as_declared(collector.needs, source, frame)
+      prove collector.needs.is_wanted(source, frame)
+      has_full_member(collector, group, source)
+    }
+  }
+}
+
+proof fn has_first_wanted(needs: Needs, stage: Size, end: Number) {
+  decreases end
+  claim if any step in 0..end { needs.is_wanted(stage, step) } {
+    any step in 0..end { needs.wants_first(stage, step) }
+  }
+
+  if end > 0 { has_first_wanted(needs, stage, end - 1) }
 }
