@@ -1,7 +1,11 @@
 # Notes
 
 ## Open questions
-None.
+- The cost of `holdup` mustn't grow with the number of paths between stages. It visits each stage
+  once, but has to know what `start` would answer and who could ask for a frame. So it shares the
+  one slow case of those searches: a row of on-demand stages with offsets of 0 and 2^k (README.md,
+  Speed). With 20 of those it took under 2 s, about as long as a collection. I kept the answer
+  exact. Is that acceptable?
 
 ## Rules that must always hold
 1. A frame is never freed while any stage could still ask for it under its declared pattern.
@@ -16,10 +20,10 @@ None.
 9. An id belongs to a graph just when that graph has a stage at the same position with exactly the
    same name. One that belongs is always accepted, including each one that the collector hands out.
 10. Any other id panics before anything changes, unless the two names' hashes match by a freak.
-11. A stage never uses more places than its limit. It uses one for each of its running steps, canceled
-    or not, and one for each frame of its own in memory, needed or not.
-12. A limit only delays work. It never frees a frame, skips or cancels a step, or refuses a delivery.
-    A full answer changes nothing, and nor does asking what holds a stage up.
+11. A stage never uses more places than its limit. It uses one for each of its running steps,
+    canceled or not, and one for each frame of its own in memory, needed or not.
+12. A limit only delays work. It never frees a frame, skips or cancels a step, or refuses a
+    delivery. A full answer changes nothing, and nor does asking what holds a stage up.
 13. A jammed stage can't start until a limit is changed or some steps are given up.
 14. When nothing anywhere can start, end or be freed, every stage that isn't done is jammed.
 

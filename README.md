@@ -2,8 +2,8 @@
 A collector for media pipelines. Stages ask for frames by number, so nothing points at a frame. From
 each stage's window, stride and progress, this package works out which frames no stage can ever ask
 for again. It frees those, cancels the upstream work that would have made more of them, and names
-the stage that holds the most memory. It has no threads and does no input or output: your program
-runs the stages.
+the stage that holds the most memory. It can limit each stage's frames, and say what holds a stage
+up. It has no threads and does no input or output: your program runs the stages.
 
 Add it with `stet add PATH/TO/framegc lab/framegc`, and then:
 
@@ -54,7 +54,7 @@ input does, so give each `:every_step` stage an `end`, or call `end_at` when you
 ## Running it
 | Call | What it does |
 |-|-|
-| `start(stage)` | Starts the next wanted step, or says which frame it's `:waiting` for, or that the stage is `:done`. Several steps may run at once, and end in any order. |
+| `start(stage)` | Starts the next wanted step, or says which frame it's `:waiting` for, or that the stage is `:full` or `:done`. Several steps may run at once, and end in any order. |
 | `next_step(stage)` | Says which step that would be. |
 | `get(stage, source, number)` | Lends a frame, or returns none if it will never exist. It fails if the frame is outside what the stage could still ask for, or is yet to come. |
 | `deliver(stage, step, frame, bytes)` | Ends a step, and returns `:stored`. If the step isn't running or the bytes don't fit, it returns `:refused(reason, frame)`, with your frame as it was. |
@@ -63,7 +63,10 @@ input does, so give each `:every_step` stage an `end`, or call `end_at` when you
 | `end_at(stage, end)` | Gives up the unstarted steps from this one on. It fails if that would add steps. |
 | `collect()` | Hands back the `freed` frames, to drop or reuse, and lists the running steps that are `canceled`. Stop those, and `finish` them to release their input. |
 | `top_holder()`, `holdings()` | Names the stage that holds the most bytes, or ranks them all. |
-| `held_bytes` | The size of all the frames in memory. Use it to hold back a fast source. |
+| `held_bytes` | The size of all the frames in memory. |
+| `limit(stage)`, `places_used(stage)` | Says how many places the stage may use, if it has a limit, and how many it's using. |
+| `set_limit(stage, limit)` | Changes the limit in this collector alone, or removes it if given `none`. It fails with `:below_places_used` if the stage is using more. |
+| `holdup(stage)` | Says what holds the stage up, and changes nothing. |
 
 The compiler won't let you ignore what `deliver` returns. `.or_fail()` drops a refused frame and
 fails with the reason, as the example does. If your frames come from a pool, take the frame back:
@@ -71,6 +74,78 @@ fails with the reason, as the example does. If your frames come from a pool, tak
     if frames.deliver(scan, step, buffer, bytes) is :refused(_, unused) { pool.push(unused) }
 
 To share a collector between workers, put it behind a port, as tests/workers.tests does.
+
+## Limiting memory
+Without a limit, a fast stage runs as far ahead as it can. Declare it with `limit: 8`, and it has
+eight *places*. It uses one for each of its running steps, canceled or not, and one for each frame
+of its own in memory. A place is released when a step ends with no frame, or a collection frees the
+frame. So a delivery is never refused for want of a place, and a pool of eight buffers is enough.
+
+When a step could start but has no place, `start` answers `:full` and changes nothing. Treat that
+like `:waiting`: run the other stages, collect, and try again.
+
+### Choosing a limit
+Give one to every stage that makes frames. The frames in memory then never outnumber those limits'
+sum. A stage needs a place for each of its frames that have to be in memory together:
+
+| How the stage is read | Smallest limit |
+|-|-|
+| Each frame in turn, or one in 24 | 1 |
+| With a window | `before + 1 + after`, so 5 for two frames on each side |
+| By two paths that join, at offsets of 0 and 12 | 13, since the frames between them are still to be read |
+
+Work from the readers' patterns, and not the stage's own. Then add a place for each extra worker on
+the stage or its readers, and a few more so that it can work ahead while they read.
+
+### What holds a stage up
+A waiting stage depends on each stage that has yet to deliver some of its next step's input. A full
+stage depends on each that could ask for one of its frames in memory. `holdup` follows those links
+from the stage that you ask about, and gives the first answer that applies to the stages it reaches:
+
+| Answer | Meaning | What to do |
+|-|-|-|
+| `:finished` | Your stage is done, and has no running step. | Nothing. |
+| `:collect` | A full one has a frame that the next collection would free. | Call `collect`. |
+| `:busy(stages)` | These have a running step, or could start one. | Let them work. In a stall, look at their workers, since the top holder may only be waiting for them. |
+| `:jammed(stages)` | None of them can move, and these are full. | Raise their limits, or give up steps by `advance` or `end_at`. Waiting won't help. |
+
+A list has each stage once, in the order of declaration, with its id as `stage` and its `name`.
+
+### Getting out of a jam
+Four places are too few for a window of five. This program gives each stage in a jam one more place,
+until the jam clears. Yours should stop at the memory that it can spare, since some pipelines need
+more and more, as when paths with different strides join.
+
+```stet
+import lab/framegc { Collector, Graph, Input, Pattern, Stage }
+
+fn main() {
+  var graph = Graph.new()
+  scan = graph.add(Stage { name: "scan", work: :on_demand, end: 100, limit: 4 })
+  nearby = Input { source: scan, pattern: Pattern { before: 2, after: 2 } }
+  denoise = graph.add(Stage { name: "denoise", work: :every_step, inputs: [nearby], end: 100 })
+  var frames = Collector<Text>.new(graph)
+
+  loop {
+    while frames.start(scan) is :started(number) {
+      frames.deliver(scan, number, "the pixels of frame {number}", bytes: 50_000_000).or_fail()
+    }
+
+    if frames.start(denoise) is :started(step) { frames.finish(denoise, step) }
+
+    match frames.holdup(denoise) {
+      :finished => break
+      :collect => _ = frames.collect()
+      :busy(_) => {}
+      :jammed(stages) => for full in stages {
+        limit = frames.places_used(full.stage) + 1
+        Console.print("{full.name} is jammed, so its limit goes up to {limit}")
+        frames.set_limit(full.stage, limit)
+      }
+    }
+  }
+}
+```
 
 ## Speed
 Starting a step, delivering its frame and collecting take 0.1 to 0.2 µs together, over twelve hours
@@ -84,6 +159,12 @@ You can start all of a film's steps and share them out among workers. With a mil
 takes 0.5 µs if eight workers each have a reel, and about 2 µs if they end in random order. Going
 backward with a window of 100,001 takes 1 µs. test/any_order.stet prints these times.
 
+A `:full` answer takes about 10 ns, with eight frames held or a million. `holdup` visits each stage
+once, with a few searches for its next step and for each frame of a full one. It takes 0.3 µs with
+eight such frames however long the film is, and 20 ms with a million. Through on-demand stages that
+split and join, it takes 0.2 ms for 60 (which is 2^60 paths) and 70 ms for 1,000. test/limited.stet
+prints these times.
+
 One call does cost more with a wider window. If you `advance` an on-demand stage past steps that
 nobody wants, the next collection looks at each frame in memory that those steps cover and its
 wanted ones don't. With a window of 10,001 that took 0.4 ms each time. `start` passes over such
@@ -92,9 +173,9 @@ steps by itself, and `end_at(stage, 0)` retires a stage for good.
 At worst, one search doubles in time and memory with each on-demand stage. That takes a row of them
 which each read the one before at offsets that are far apart, such as 0 and 2^k for stage k. With 20
 of those, a `next_step` took up to 0.8 s and 100 MB, and with 22 it took up to 3.3 s and 330 MB. Any
-call may search. No exact answer is known to avoid this in general, since whether such a row needs a
-frame is the subset-sum problem. A plain window, or paths that split and join at the same frames,
-don't have this cost.
+call may search, including `holdup`. No exact answer is known to avoid this in general, since
+whether such a row needs a frame is the subset-sum problem. A plain window, or paths that split and
+join at the same frames, don't have this cost.
 
 ## What's proved
 These hold for every graph, every frame number and every order of calls.
@@ -117,6 +198,14 @@ These hold for every graph, every frame number and every order of calls.
 - **The answers are exact.** `next_step` and `start` choose the first wanted step, and `start` waits
   just when some of that step's input is still to come. `get` gives a frame, none or a refusal as
   the table says.
+- **A stage never uses more places than its limit.** `start` answers `:full` just when the step has
+  its input and no place is left, and then changes nothing. Only `set_limit` changes a limit, and it
+  fails just when that's below the places in use. It touches no frame, step or other stage's limit.
+- **`holdup` is exact.** It gives the first answer in its table that applies, and lists just the
+  stages that the table says, once each and in order.
+- **A jam is real, and a standstill is explained.** A jammed stage can't start, whatever is started,
+  ended or collected, until `set_limit`, `advance` or `end_at` is called. When nothing can start,
+  end or be freed, each stage that isn't done is jammed. A jam always lists at least one stage.
 - **A collector takes just its graph's ids.** No call returns if it's given an id that isn't equal
   to one that `add` returned for that graph, and no stage is added with such an input. The check
   that the calls make passes each of the graph's own, and the collector hands out no others. Which
@@ -126,8 +215,9 @@ These hold for every graph, every frame number and every order of calls.
   `top_holder`.
 - **Every call ends, and no index or sum goes out of range,** apart from the cases below.
 
-The main claims are in collector.stet, holdings.stet and proved.stet, and needs.stet defines "could
-ask". proofs/suspects.stet explains why a collection can look at so few frames and miss none.
+The main claims are in collector.stet, holdings.stet, limits.stet, holdup.stet and proved.stet, and
+needs.stet defines "could ask". proofs/suspects.stet explains why a collection can look at so few
+frames and miss none, and proofs/jams.stet why a jam lasts.
 
 ## Where the proofs stop
 - They're checked for the frame types that this project uses, and those in proved.stet for `Int`.
@@ -136,8 +226,9 @@ ask". proofs/suspects.stet explains why a collection can look at so few frames a
 - They don't limit the depth of a search, so a long enough row of on-demand stages overflows the
   stack.
 - The only guards that aren't proved are those five recursive calls, and the count of a stage's
-  frames in `holdings`, which would overflow at 2^63. `stet add` also reports three loops, and two
-  calls of `panic` in stream.stet. `stet prove` shows that those end and can't be reached.
+  frames in `holdings`, which would overflow at 2^63. `stet add` also reports four loops, and three
+  calls of `panic` in stream.stet and holdup.stet. `stet prove` shows that those end and can't be
+  reached.
 - They take the `bytes` that you give `deliver` on trust.
 
 ## What's checked at run time
@@ -160,9 +251,12 @@ This has two limits:
 - That the claims' idea of "could ask" is the intended one. Random calls are compared with a
   brute-force model that shares no code with them, on graphs of up to twelve stages, windows of up
   to 21 frames, and numbers near 0, 2^32, 2^60 and `endless`.
+- That their idea of places and of what a stage depends on is too, on graphs of up to nine stages.
+- That raising the limits that each jam lists ends with the same frames made as with no limits.
 - Which frame `start` names when it's waiting for several.
 - That two ids are equal just when their positions and names match, and that every call, including
   `add`, accepts just those. Pairs of graphs with lookalike names are drawn for this.
 - That workers can share a collector through a port, and get their refused buffers back through it.
+- That a task can clear the jams of workers that are running beside it.
 - That a program which ignores what `deliver` returns doesn't compile.
 - That a program with a frame type of its own can be released, without redoing these proofs.

@@ -246,11 +246,11 @@ pub fn Collector.start(edit self, stage: StageId) -> Start {
 
 // Returns what `start` would answer now.
 fn Collector.would_start(self, stage: StageId) -> Start {
-  require stage.index < @needs.nodes.size
   claim (result is :started(_)) == @can_start(stage.index)
   claim (result is :full) == @is_full(stage.index)
   claim (result is :done) == @needs.is_done(stage.index)
 
+  @check_id(stage)
   step = @next_step(stage) else return :done
   if @needs.missing_input(stage.index, step) is some((source, number)) {
     return :waiting(FrameId { stage: source, number })

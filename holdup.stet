@@ -169,6 +169,8 @@ fn Collector.find_involved(self, first: Size) -> List<Bool> {
       }
     }
 
+    // A user's build can't rely on the invariants, so it needs this test.
+    if stage >= is_involved.size { panic("a stage depends only on its own graph's stages") }
     if is_involved[stage] { continue }
     is_involved[stage] = true
     unvisited += @dependencies(stage)

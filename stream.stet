@@ -2,7 +2,7 @@
 import sorted { SortedMap }
 
 import ./graph { Limit, StageId }
-import ./needs { Needs, Node, Reader }
+import ./needs { Needs, Node }
 import ./pattern { Number, Span, endless, includes }
 
 // Names a frame by the stage that makes it, and so also names the step that makes it.
@@ -86,46 +86,35 @@ pub fn Stream.has_unneeded(self, needs: Needs, stage: Size) -> Bool {
   false
 }
 
-// Returns the stages that could ask for any of the frames, perhaps with repeats.
+// Returns the stages that could ask for any of the frames.
 pub fn Stream.holders(self, needs: Needs, stage: Size) -> List<Size> {
   require stage < needs.nodes.size
   claim every holder in result { holder < needs.nodes.size }
-  claim every holder: Size {
-    result.has(holder)
-      == any number in 0..endless { @frames.has(number) and needs.may_ask(holder, stage, number) }
-  }
+  claim every holder: Size { result.has(holder) == @is_held_by(needs, stage, holder) }
 
-  var holders = List<Size>()
-  readers = needs.nodes[stage].readers
-  for at, reader in readers {
-    invariant every holder in holders {
-      any number in 0..endless { @frames.has(number) and needs.may_ask(holder, stage, number) }
+  var holders = Set<Size>(), found = List<Size>()
+  for entry in @frames.iter() {
+    invariant every left in _rest.entries() { left.key < endless and @frames.has(left.key) }
+    invariant every holder: Size {
+      if holders.has(holder) { @is_held_by(needs, stage, holder) }
     }
 
-    invariant every i in 0..at {
-      every number in 0..endless {
-        if @frames.has(number) and needs.could_ask(readers[i], number) {
-          holders.has(readers[i].stage)
-        }
+    invariant every holder: Size {
+      if @is_held_by(needs, stage, holder) and not holders.has(holder) {
+        any left in _rest.entries() { needs.may_ask(holder, stage, left.key) }
       }
     }
 
-    if @is_held_by(needs, reader) { holders.push(reader.stage) }
+    needs.find_holders(stage, entry.key, edit found)
+    holders.extend(found)
   }
 
-  holders
+  prove every holder: Size { holders.has(holder) == @is_held_by(needs, stage, holder) }
+  holders.keys()
 }
 
-fn Stream.is_held_by(self, needs: Needs, reader: Reader) -> Bool {
-  require reader.stage < needs.nodes.size
-  claim result
-    == any number in 0..endless { @frames.has(number) and needs.could_ask(reader, number) }
-
-  for entry in @frames.iter() {
-    if needs.next_frame_for(reader, entry.key) == entry.key { return true }
-  }
-
-  false
+pub spec fn Stream.is_held_by(self, needs: Needs, stage: Int, holder: Size) -> Bool {
+  any number in 0..endless { @frames.has(number) and needs.may_ask(holder, stage, number) }
 }
 
 // Moves the frames in `spans` that nobody could ask for to `freed`, and takes their sizes off

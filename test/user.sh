@@ -1,5 +1,5 @@
 #!/bin/sh
-# Releases README.md's example as a program of its own, whose frame type this package never uses.
+# Releases README.md's examples as programs of their own, whose frame type this package never uses.
 #
 # Such a build checks the generic code again, with no help from the claims. So it fails if a guard
 # there needs one, and has to redo the proofs if a `pub` function gains a `proved require`.
@@ -12,14 +12,24 @@ cd "$program"
 
 stet new . tool empty
 stet add "$package" lab/framegc
-awk '/^```/ { inside = /stet/; next } inside' "$package/README.md" > src/main.stet
-stet release > report 2>&1 || { cat report; exit 1; }
-if grep '^Proved' report; then
-  echo "a user's release had to prove this package's claims"
-  exit 1
-fi
 
-out/main > printed
+# Releases and runs the example with this number, counting from 1.
+run_example() {
+  awk -v wanted="$1" '/^```/ { inside = /stet/ && ++count == wanted; next } inside' \
+    "$package/README.md" > src/main.stet
+  stet release > report 2>&1 || { cat report; exit 1; }
+  if grep '^Proved' report; then
+    echo "a user's release had to prove this package's claims"
+    exit 1
+  fi
+
+  out/main > printed
+}
+
+run_example 2
+echo "scan is jammed, so its limit goes up to 5" | diff - printed
+
+run_example 1
 cat > expected <<'END'
 thumbnails holds 3 frames
 shrank the pixels of frame 0
