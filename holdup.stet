@@ -140,6 +140,12 @@ fn Collector.is_busy(self, stage: Size) -> Bool {
   claim result == @has_work(stage)
 
   node = @needs.nodes[stage]
+
+  // A map that isn't empty has its first key, which saves the prover a long search.
+  prove if node.progress.running.entries().first() is some(entry) {
+    node.progress.is_running(entry.key)
+  }
+
   not node.progress.running.is_empty() or @would_start(node.id) is :started(_)
 }
 

@@ -98,6 +98,7 @@ pub fn no_jam_clears_by_itself(edit frames: Collector<Int>, stage: StageId, call
 
   if frames.holdup(stage) is not :jammed(_) { return true }
   for call in calls {
+    // The stage stays in a group that's stuck, which proofs/jams.stet defines.
     invariant frames.is_jammed(stage.index)
 
     if call is :set_limit(_, _) | :advance(_, _) | :end_at(_, _) { return true }

@@ -106,13 +106,11 @@ proof fn stays_idle<T: Owned>(
   } by {
     if before.needs.wants_first(stage, step)
         and before.needs.waits_for(stage, step, source, frame) {
-      prove not before.is_full(stage)
       prove before.depends_on(stage, source)
     }
   }
 
   prove after.needs.is_ready(stage) == before.needs.is_ready(stage)
-  prove after.is_full(stage) == before.is_full(stage)
 
   if before.is_full(stage) {
     prove every number in 0..endless {
@@ -123,6 +121,7 @@ proof fn stays_idle<T: Owned>(
       }
     } by {
       if before.holds(stage, number) and before.needs.may_ask(holder, stage, number) {
+        // Whoever holds a full member's frame is a member too, so it can't let go.
         prove before.depends_on(stage, holder)
         prove group[holder] and not before.has_work(holder)
       }
@@ -132,7 +131,6 @@ proof fn stays_idle<T: Owned>(
       if before.holds(stage, number) { after.needs.is_needed(stage, number) }
     } by {
       needs.needed_is_as_declared(before.needs, stage, number)
-      needs.needed_is_as_declared(after.needs, stage, number)
     }
   }
 }
@@ -161,7 +159,6 @@ proof fn has_full_member<T: Owned>(collector: Collector<T>, group: [Bool], stage
         and collector.needs.waits_for(stage, step, source, frame) {
       prove collector.depends_on(stage, source)
       prove collector.needs.may_ask(stage, source, frame)
-      needs.needed_is_as_declared(collector.needs, source, frame)
       prove collector.needs.is_wanted(source, frame)
       has_full_member(collector, group, source)
     }
