@@ -1,11 +1,10 @@
 # Notes
 
 ## Open questions
-- The cost of `holdup` mustn't grow with the number of paths between stages. It visits each stage
-  once, but has to know what `start` would answer and who could ask for a frame. So it shares the
-  one slow case of those searches: a row of on-demand stages with offsets of 0 and 2^k (README.md,
-  Speed). With 20 of those it took under 2 s, about as long as a collection. I kept the answer
-  exact. Is that acceptable?
+- Ending the film is to end each stage that it reaches where its input runs out. But a stage may
+  already end sooner, as when archive is declared to end at 50 and the film ends at 100. Moving that
+  end later would break rule 3, so it stays at 50, and archive's readers run out from there. Is that
+  what you want?
 
 ## Rules that must always hold
 1. A frame is never freed while any stage could still ask for it under its declared pattern.
@@ -26,15 +25,20 @@
     delivery. A full answer changes nothing, and nor does asking what holds a stage up.
 13. A jammed stage can't start until a limit is changed or some steps are given up.
 14. When nothing anywhere can start, end or be freed, every stage that isn't done is jammed.
+15. Once the film is ended, no stage that the end reaches starts a step at which all of its inputs
+    that count have run out.
+16. Ending the film changes the ends of just the named stage and those that the end reaches. It
+    changes no running step, frame or limit.
 
 ## Other rules
-The owner has settled these four:
+The owner has settled these five:
 - A canceled step keeps its input until it's ended.
 - A shared frame counts in full for each stage that could ask for it, and for no other. So a stage
   that waits on a stalled reader is charged for its own input.
 - The graph is fixed, and has no loops. A filter that feeds on its own last output has to keep that
   frame itself.
 - Advancing an on-demand stage that nobody reads may cost its whole window (README.md, Speed).
+- Asking what holds a stage up is exact, and may share the searches' slow case (README.md, Speed).
 
 The rest:
 - What a stage holds alone is reported beside its total, and breaks a tie.
@@ -57,3 +61,9 @@ The rest:
 - Starting a step doesn't get slower as a stage holds more frames. Asking what holds a stage up may
   look at each frame of a full stage, but doesn't get slower with the film's length, and visits each
   stage once however many paths lead to it.
+- Ending the film doesn't get slower with the film's length or the number of paths between stages,
+  even in the searches' slow case.
+- Ending the film goes by the ends as that call leaves them. A later `end_at` moves no other stage's
+  end, until the film is ended again.
+- An end of `endless` is carried downstream as the number 2^61, since no frame exists from there on.
+  An input that wouldn't run out before step 2^61 never does.
