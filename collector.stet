@@ -1,9 +1,9 @@
 // Holds a pipeline's frames, and tells its stages which steps to do.
-part holdings, holdup, limits, proofs/collector, proofs/jams
+part ending, holdings, holdup, limits, proofs/collector, proofs/jams
 
 import sorted { Entry }
 
-import ./graph { Graph, Limit, StageId }
+import ./graph { Graph, Input, Limit, StageId }
 import ./needs { Needs, Reader, stays_live }
 import ./pattern { Number, Span, endless }
 import ./progress { Progress }

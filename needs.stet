@@ -333,7 +333,8 @@ pub fn Needs.unshared_frames(self, reader: Reader, steps: Span) -> Span {
   }
 
   pattern = reader.pattern
-  var start = pattern.window(steps.start).start, end = pattern.window(steps.end - 1).end
+  frames = pattern.windows(steps)
+  var start = frames.start, end = frames.end
   if pattern.overlaps() {
     earlier = Span { start: pattern.first_step_reaching(start), end: steps.start }
     if @last_live_step(reader.stage, earlier) is some(last) { start = pattern.window(last).end }

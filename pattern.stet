@@ -39,6 +39,13 @@ pub fn Pattern.window(self, step: Number) -> Span {
   Span { start: clip(center - i128(@before)), end: clip(center + i128(@after) + 1) }
 }
 
+// Returns the frames from the first step's window to the last one's.
+internal fn Pattern.windows(self, steps: Span) -> Span {
+  require not steps.is_empty()
+
+  Span { start: @window(steps.start).start, end: @window(steps.end - 1).end }
+}
+
 // Returns the first step whose window includes `frame` or lies after it, or `endless` if none does.
 internal fn Pattern.first_step_reaching(self, frame: Number) -> Number {
   claim never panics
@@ -52,6 +59,12 @@ internal fn Pattern.first_step_reaching(self, frame: Number) -> Number {
 
   // Most strides are 1, and a division is the slowest part of a search.
   min(if @stride == 1 { distance } else { distance.ceil_div(@stride) }, endless)
+}
+
+// Returns the first step whose own frame is at or past `end`, whatever its window, or `endless` if
+// there's none.
+internal fn Pattern.runs_out_at(self, end: Number) -> Number {
+  Pattern { ..self, after: 0 }.first_step_reaching(end)
 }
 
 // Whether neighboring steps ask for some of the same frames.

@@ -19,6 +19,14 @@ test "a frame between two windows is reached by the later one" {
   expect Pattern { stride: 0 }.first_step_reaching(1) == endless
 }
 
+test "an input runs out by its stride and offset, whatever its window" {
+  expect Pattern { before: 2, after: 2 }.runs_out_at(100) == 100
+  expect Pattern { stride: 10, offset: 3 }.runs_out_at(each(84..=93)) == 9
+  expect Pattern { offset: 12 }.runs_out_at(10) == 0
+  expect Pattern { offset: -5 }.runs_out_at(0) == 5
+  expect Pattern { offset: -endless }.runs_out_at(endless) == endless
+}
+
 test "windows overlap when they're wider than the stride" {
   expect Pattern { stride: 3, before: 1, after: 2 }.overlaps() and Pattern { stride: 0 }.overlaps()
   expect not Pattern { stride: 3, before: 1, after: 1 }.overlaps() and not Pattern {}.overlaps()

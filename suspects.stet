@@ -84,6 +84,14 @@ pub fn Suspects.add_input(edit self, needs: Needs, stage: Size, steps: Span) {
   }
 }
 
+// Adds the input of some steps, with no search for the frames that they share with other steps.
+pub fn Suspects.add_all_input(edit self, needs: Needs, stage: Size, steps: Span) {
+  require stage < needs.nodes.size, @spans.size == needs.nodes.size
+
+  if steps.is_empty() { return }
+  for input in needs.nodes[stage].inputs { @add(input.source.index, input.pattern.windows(steps)) }
+}
+
 // Adds the input of the unstarted steps that would make these frames of an on-demand stage.
 pub fn Suspects.pass_upstream(edit self, needs: Needs, stage: Size, spans: [Span]) {
   require stage < needs.nodes.size, @spans.size == needs.nodes.size

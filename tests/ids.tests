@@ -86,6 +86,7 @@ type Use =
   | finish
   | advance
   | end_at
+  | end_film
   | limit
   | places_used
   | set_limit
@@ -107,6 +108,7 @@ fn give(graph: Graph, use: Use, id: StageId, other: StageId) {
     :finish => frames.finish(id, 0) catch _ {}
     :advance => frames.advance(id, 0) catch _ {}
     :end_at => frames.end_at(id, 0) catch _ {}
+    :end_film => frames.end_film(id, 0) catch _ {}
     :limit => _ = frames.limit(id)
     :places_used => _ = frames.places_used(id)
     :set_limit => frames.set_limit(id, none) catch _ {}
