@@ -19,7 +19,8 @@ data Shape {
   strides: List<Int> = [0, 1, 1, 1, 2, 3],
   margins: List<Int> = [0, 0, 1, 2],
   origins: List<Int> = [0],
-  limits: List<Int> = [],  // If there are any, two stages in three have one.
+  limits: List<Int> = [],    // If there are any, two stages in three have one.
+  ends_films: Bool = false,  // This leaves less to do, so most tests go without it.
 
   // The model lists every wanted step, and those multiply along endless stages.
   has_endless_stages: Bool = true,
@@ -38,9 +39,11 @@ test "it agrees on wide windows, which may overlap, touch or leave gaps" (seed: 
   compare(Shape { ..shape, has_endless_stages: false }, seed, calls: 240)
 }
 
+const far_apart = Shape { origins: [0, 1 << 32, endless / 2, endless - 12, endless - 4] }
+
 test "it agrees on stages that start at large numbers, or run into the last one" (seed: Int) {
   set_time_limit(120s)
-  compare(Shape { origins: [0, 1 << 32, endless / 2, endless - 12, endless - 4] }, seed, calls: 120)
+  compare(far_apart, seed, calls: 120)
 }
 
 const limited = Shape {
@@ -52,6 +55,26 @@ const limited = Shape {
 test "it agrees on stages with limits" (seed: Int) {
   set_time_limit(120s)
   compare(limited, seed, calls: 240)
+}
+
+test "it agrees when the film is ended along the way" (seed: Int) {
+  set_time_limit(120s)
+  shapes = [Shape {}, limited, far_apart]
+  compare(Shape { ..shapes[seed.floor_mod(3)], ends_films: true }, seed, calls: 160)
+}
+
+test "it agrees on every stage's end, when the film is ended at any stage" (seed: Int) {
+  set_time_limit(120s)
+  var rng = random.new(seed)
+  for shape in [Shape { stage_counts: [6, 12] }, far_apart] {
+    fresh = random_pair(edit rng, shape)
+    for index, stage in fresh.model.stages {
+      for end in [0, min(fresh.origins[index] + rng.below(16), endless), stage.end] {
+        var pair = copy fresh
+        pair.end_film(index, end)
+      }
+    }
+  }
 }
 
 fn compare(shape: Shape, seed: Int, calls: Int) {
@@ -233,6 +256,10 @@ fn Pair.act(edit self, edit rng: Rng, shape: Shape) {
     @set_limit(index, random_limit(edit rng, shape))
   }
 
+  if shape.ends_films and rng.below(24) == 0 {
+    @end_film(index, (min(stage.end, stage.next + 8) + 1 - rng.below(10)).clamp(0, endless))
+  }
+
   match rng.below(40) {
     0..=15 => @start(index)
     16..=26 => @finish(index, step, rng.below(4))
@@ -301,6 +328,25 @@ fn Pair.end_at(edit self, index: Size, end: Int) {
   } else {
     @real.end_at(@ids[index], end)
     @model.stages[index].end = end
+  }
+}
+
+fn Pair.end_film(edit self, index: Size, end: Int) {
+  if end > @model.stages[index].end {
+    expect @real.end_film(@ids[index], end) fails :takes_back_progress
+  } else {
+    @real.end_film(@ids[index], end)
+    @model.end_film(index, end)
+  }
+
+  // A stage's end is the latest that `end_at` accepts.
+  var trial = copy @real
+  for at, stage in @model.stages {
+    if stage.end < endless {
+      expect trial.end_at(@ids[at], stage.end + 1) fails :takes_back_progress
+    }
+
+    trial.end_at(@ids[at], stage.end)
   }
 }
 

@@ -102,6 +102,34 @@ pub fn Model.collect(edit self) -> (List<Frame>, List<Frame>) {
   (freed, canceled)
 }
 
+// Ends a stage, and each one that the end reaches.
+pub fn Model.end_film(edit self, index: Size, end: Int) {
+  @stages[index].end = end
+  for reader in 0..@stages.size {
+    latest = @counted_inputs(reader, index).map(input => @runs_out_at(input)).max() else continue
+    if latest < @stages[reader].end { @stages[reader].end = latest }
+  }
+}
+
+// Returns a stage's inputs that count when the film is ended at `named`.
+fn Model.counted_inputs(self, index: Size, named: Size) -> List<ModelInput> {
+  @stages[index].inputs.filter(input => {
+    input.stride != 0 and (input.source == named or @counted_inputs(input.source, named).size > 0)
+  })
+}
+
+// Counts the steps before an input runs out, a binary digit at a time since there may be 2^62.
+fn Model.runs_out_at(self, input: ModelInput) -> Int {
+  var count = 0
+  for digit in reverse 0..63 {
+    step = count + ((1 << digit) - 1)
+    frame = i128(step) * i128(input.stride) + i128(input.offset)
+    if frame < @stages[input.source].end { count = step + 1 }
+  }
+
+  count
+}
+
 // Returns the number of frames that a stage holds, their bytes, and the bytes that it holds alone.
 pub fn Model.holding(self, index: Size, requests: Requests) -> (Int, Int, Int) {
   var frames = 0, bytes = 0, sole_bytes = 0

@@ -10,6 +10,8 @@ shared port Floor = Shop {
   read_window,
   deliver,
   skip_thumbnail,
+  run_out,
+  thumbnails,
   held_bytes,
   set_limit,
   holdup,
@@ -17,7 +19,7 @@ shared port Floor = Shop {
   limit,
 }
 
-type Shop { lab: Lab }
+type Shop { lab: Lab, thumbnails_made: List<Int> = [] }
 
 fn Shop.start(edit self, stage: StageId) -> Start { @lab.frames.start(stage) }
 
@@ -35,6 +37,7 @@ fn Shop.read_window(self, stage: StageId, step: Int) -> List<Int> {
 
 fn Shop.deliver(edit self, stage: StageId, step: Int) {
   @lab.frames.deliver(stage, step, step, 100).or_fail() catch refusal { panic("{refusal}") }
+  if stage == @lab.thumbnails { @thumbnails_made.push(step) }
   _ = @lab.frames.collect()
 }
 
@@ -43,6 +46,15 @@ fn Shop.skip_thumbnail(edit self) {
   @lab.frames.advance(@lab.thumbnails, step + 1) catch refusal { panic("{refusal}") }
   _ = @lab.frames.collect()
 }
+
+// Ends a step of scan that found no film. Another worker may have found an earlier end already.
+fn Shop.run_out(edit self, step: Int) {
+  @lab.frames.end_film(@lab.scan, step) catch refusal { expect refusal == :takes_back_progress }
+  @lab.frames.finish(@lab.scan, step) catch refusal { panic("{refusal}") }
+  _ = @lab.frames.collect()
+}
+
+fn Shop.thumbnails(self) -> List<Int> { @thumbnails_made.sorted() }
 
 fn Shop.held_bytes(self) -> Int { @lab.frames.held_bytes }
 
@@ -119,4 +131,25 @@ test "a watcher that clears the workers' jams raises no limit further than it ha
   expect Floor.limit(lab.scan) == 3
   expect Floor.limit(lab.denoise) == 1 and Floor.limit(lab.thumbnails) == 1
   expect Floor.held_bytes() == 0
+}
+
+fn scan_reel(lab: Lab, length: Int) {
+  while Floor.start(lab.scan) is :started(step) {
+    _ = tasks.sleep(Duration.from_ms(Sim.below(20)))
+    if step < length { Floor.deliver(lab.scan, step) } else { Floor.run_out(step) }
+  }
+}
+
+test "scanners that run out in any order end the film for the other workers"
+    with Floor = Shop { lab: Lab.new() } {
+  lab = Lab.new()
+  stages = [lab.scan, lab.scan, lab.scan, lab.denoise, lab.denoise, lab.thumbnails]
+  simulate(only: [], () => {
+    _ = tasks.map(stages, stage => {
+      if stage == lab.scan { scan_reel(lab, length: 7) } else { work(lab, stage) }
+    })
+  })
+
+  expect Floor.thumbnails() == [0, 1] and Floor.held_bytes() == 0
+  for stage in stages { expect Floor.holdup(stage) == :finished }
 }
