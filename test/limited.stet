@@ -2,13 +2,9 @@
 // compared with the same call on a small pipeline.
 import framegc { Collector, Graph, Holdup, Input, Limit, NamedStage, Pattern, Stage, StageId }
 
+import ./support/timing { compare, time }
+
 const night = 12 * 60 * 60 * 24  // Twelve hours of film, at 24 frames a second.
-
-// This allows for a busy machine. Work that grows with the film costs thousands of times as much.
-const allowed_slowdown = 30
-
-data TooSlow { name: Text, small_ns: Int, large_ns: Int }
-data WrongAnswer { name: Text }
 
 data Pipeline { frames: Collector<Int>, scan: StageId, sink: StageId }
 
@@ -31,24 +27,6 @@ fn Pipeline.new(length: Int, limit: Limit?, depth: Int = 0) -> Pipeline {
 }
 
 fn Pipeline.busy_sink(self) -> Holdup { :busy([NamedStage { stage: @sink, name: "sink" }]) }
-
-// Repeats a check for a tenth of a second, and returns the nanoseconds that each one took.
-fn time(name: Str, is_right: fn() -> Bool) -> Int {
-  start = Clock.monotonic()
-  var count = 0
-  while count == 0 or Clock.monotonic() - start < 100ms {
-    batch = count + 1
-    for _ in 0..batch {
-      if not is_right() { fail WrongAnswer { name } }
-    }
-
-    count += batch
-  }
-
-  nanoseconds = (Clock.monotonic() - start).micros() * 1000 / count
-  Console.print("{name}: {nanoseconds.with_commas()} ns")
-  nanoseconds
-}
 
 fn full_answer(held: Int) -> Int {
   var lab = Pipeline.new(held + 1, limit: held)
@@ -80,10 +58,6 @@ fn jam_behind(depth: Int) {
     "finding a jam behind {depth} stages and 2^{depth} paths",
     () => lab.frames.holdup(lab.sink) == jam,
   )
-}
-
-fn compare(name: Str, small_ns: Int, large_ns: Int) {
-  if large_ns > (small_ns + 1) * allowed_slowdown { fail TooSlow { name, small_ns, large_ns } }
 }
 
 fn main() {
