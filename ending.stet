@@ -1,27 +1,130 @@
 // Ends the film, by carrying one stage's end downstream.
 part of collector
 
+// Whether a stage has an input that counts, when the film is ended at `first`.
+spec fn end_reaches(needs: Needs, first: Size, stage: Size) -> Bool {
+  decreases (stage, 0)
+  claim if result { first < stage }
+
+  stage < needs.nodes.size and any input in needs.nodes[stage].inputs {
+    input.source.index < stage and counts(needs, first, input)
+  }
+}
+
+spec fn counts(needs: Needs, first: Size, input: Input) -> Bool {
+  decreases (input.source.index, 1)
+
+  input.pattern.stride != 0
+    and (input.source.index == first or end_reaches(needs, first, input.source.index))
+}
+
+// Whether the end reaches a stage, and by this step all of its inputs that count have run out.
+internal spec fn Collector.has_run_out(
+  self,
+  before: Collector<T>,
+  first: Size,
+  stage: Size,
+  step: Int,
+) -> Bool {
+  end_reaches(before.needs, first, stage) and every input in before.needs.nodes[stage].inputs {
+    if counts(before.needs, first, input) {
+      input.source.index < @needs.nodes.size
+        and input.pattern.has_run_out(step, @progress(input.source).end)
+    }
+  }
+}
+
+internal spec fn Collector.ends_no_later_than(self, before: Collector<T>) -> Bool {
+  @needs.nodes.size == before.needs.nodes.size and every stage, node in @needs.nodes {
+    node.progress.end <= before.needs.nodes[stage].progress.end
+  }
+}
+
+// Whether every running step, frame and limit is as it was, and no stage has advanced.
+spec fn Collector.changes_only_ends(self, before: Collector<T>) -> Bool {
+  identical(@streams, before.streams)
+    and @needs.has_graph_of(before.needs)
+    and every stage, node in @needs.nodes {
+      was = before.needs.nodes[stage].progress
+      node.progress.has_range(was, was.next, node.progress.end)
+    }
+}
+
 // Ends a stage as `end_at` does, and ends each stage downstream where its input runs out, unless it
 // ends sooner already. An input counts if its stride isn't 0 and this call ends its source. Where
 // several count, the last to run out decides. Steps that are running carry on.
 pub fn Collector.end_film(edit self, stage: StageId, end: Number) fails Refusal {
+  spec before = old @needs
+  spec first = stage.index
+
+  claim @has_stage(stage)
+  claim if end > (old self).progress(stage).end { fails :takes_back_progress } else { succeeds }
+  claim if fails { identical(self, old self) }
+  claim if succeeds { @progress(stage).end == end }
+
+  // Any other stage gives up just the steps at which it has run out.
+  claim if succeeds {
+    every other, node in @needs.nodes {
+      every step in 0..endless {
+        other == first
+          or (step < node.progress.end)
+            == (step < before.nodes[other].progress.end
+              and not @has_run_out(old self, first, other, step))
+      }
+    }
+  }
+
+  // None of the film is lost. A stage that reads through it keeps its step for each frame.
+  claim every other, node in before.nodes {
+    every input in node.inputs {
+      every step in 0..node.progress.end {
+        frame = step * input.pattern.stride + input.pattern.offset
+        if input.source == stage and input.pattern.stride > 0 and frame < end {
+          step < @needs.nodes[other].progress.end
+        }
+      }
+    }
+  }
+
+  claim every other, node in @needs.nodes {
+    other == first or end_reaches(before, first, other) or identical(node, before.nodes[other])
+  }
+
+  claim @changes_only_ends(old self)
+
   @check_id(stage)
   if end > @needs.nodes[stage.index].progress.end { fail :takes_back_progress }
-  for index, carried in @carry_end(stage.index, end) {
+  ends = carry_end(@needs, stage.index, end)
+  for index, carried in ends {
+    invariant @changes_only_ends(old self) and @needs.needs_no_more_than(before)
+    invariant every other, node in @needs.nodes {
+      if other < index and ends[other] is some(new_end) {
+        node.progress.end == new_end
+      } else {
+        identical(node, before.nodes[other])
+      }
+    }
+
     if carried is some(new_end) { @cut_short(index, new_end) }
   }
 }
 
 // Returns each stage's new end, or none if the end doesn't reach it. A stage comes after all of its
 // sources, so one pass is enough however many paths there are.
-fn Collector.carry_end(self, first: Size, end: Number) -> List<Number?> {
-  require first < @needs.nodes.size
-  claim result.size == @needs.nodes.size
+fn carry_end(needs: Needs, first: Size, end: Number) -> List<Number?> {
+  require first < needs.nodes.size
+  claim result.size == needs.nodes.size
+  claim result[first] == end
+  claim every stage in 0..result.size { stage == first or is_carried(needs, result, first, stage) }
 
-  var ends = List<Number?>.filled(@needs.nodes.size, none)
+  var ends = List<Number?>.filled(needs.nodes.size, none)
   ends[first] = end
-  for stage in first + 1..@needs.nodes.size {
-    node = @needs.nodes[stage]
+  for stage in first + 1..needs.nodes.size {
+    invariant ends.size == needs.nodes.size and ends[first] == end
+    invariant every each in 0..stage { each == first or is_carried(needs, ends, first, each) }
+    invariant every each in stage..ends.size { ends[each] is none }
+
+    node = needs.nodes[stage]
 
     // A later end would take back the stage's progress.
     if last_to_run_out(node.inputs, ends) is some(step) {
@@ -32,10 +135,45 @@ fn Collector.carry_end(self, first: Size, end: Number) -> List<Number?> {
   ends
 }
 
+// Whether a stage's new end follows from those of its sources.
+spec fn is_carried(needs: Needs, ends: [Number?], first: Size, stage: Size) -> Bool {
+  require stage < ends.size, ends.size == needs.nodes.size
+
+  node = needs.nodes[stage]
+  end = ends[stage] else return not end_reaches(needs, first, stage)
+  end_reaches(needs, first, stage) and end <= node.progress.end and every step in 0..endless {
+    (step < end)
+      == (step < node.progress.end and any input in node.inputs { lasts(input, ends, step) })
+  }
+}
+
+// Whether an input counts, and hasn't run out by this step.
+spec fn lasts(input: Input, ends: [Number?], step: Int) -> Bool {
+  input.pattern.stride != 0
+    and input.source.index < ends.size
+    and ends[input.source.index] is some(end)
+    and not input.pattern.has_run_out(step, end)
+}
+
 // Returns the step by which all the inputs that count have run out, or none if none of them counts.
 fn last_to_run_out(inputs: [Input], ends: [Number?]) -> Number? {
+  proved require every input in inputs { input.source.index < ends.size }
+  claim (result is none) == every input in inputs {
+    input.pattern.stride == 0 or ends[input.source.index] is none
+  }
+
+  claim every step in 0..endless {
+    (step < (result else 0)) == any input in inputs { lasts(input, ends, step) }
+  }
+
   var latest: Number? = none
-  for input in inputs {
+  for at, input in inputs {
+    invariant (latest is none)
+      == every each in inputs[..at] { each.pattern.stride == 0 or ends[each.source.index] is none }
+    invariant every step in 0..endless {
+      (step < (latest else 0)) == any each in inputs[..at] { lasts(each, ends, step) }
+    }
+
     if input.pattern.stride > 0 and ends[input.source.index] is some(end) {
       latest = max(latest else 0, input.pattern.runs_out_at(end))
     }
@@ -47,7 +185,11 @@ fn last_to_run_out(inputs: [Input], ends: [Number?]) -> Number? {
 // This doesn't call `end_at`, whose searches can take time for each path through the graph.
 fn Collector.cut_short(edit self, stage: Size, end: Number) {
   require stage < @needs.nodes.size
+  proved require end <= @needs.nodes[stage].progress.end
+  claim @needs.nodes[stage].progress.end == end and @needs.changes_only(old @needs, stage)
+  claim @changes_only_ends(old self) and @needs.needs_no_more_than(old @needs)
 
   given_up = @needs.end_at(stage, end) else panic("no new end is later than the old one")
   @suspects.add_all_input(@needs, stage, given_up)
+  proof watch_is_kept(@suspects, @needs, old @suspects, old @needs)
 }

@@ -30,6 +30,11 @@ pub spec fn Pattern.covers(self, step: Int, frame: Int) -> Bool {
   center - @before <= frame <= center + @after
 }
 
+// Whether a step's own frame is at or past its source's end. Its window plays no part.
+pub spec fn Pattern.has_run_out(self, step: Int, end: Int) -> Bool {
+  step * @stride + @offset >= end
+}
+
 // Returns the frames that a step may ask for, apart from any whose numbers can't exist.
 pub fn Pattern.window(self, step: Number) -> Span {
   claim never panics
@@ -42,6 +47,11 @@ pub fn Pattern.window(self, step: Number) -> Span {
 // Returns the frames from the first step's window to the last one's.
 internal fn Pattern.windows(self, steps: Span) -> Span {
   require not steps.is_empty()
+  claim every step in steps.start..steps.end {
+    every frame in 0..endless {
+      if @covers(step, frame) { result.start <= frame < result.end }
+    }
+  }
 
   Span { start: @window(steps.start).start, end: @window(steps.end - 1).end }
 }
@@ -61,9 +71,10 @@ internal fn Pattern.first_step_reaching(self, frame: Number) -> Number {
   min(if @stride == 1 { distance } else { distance.ceil_div(@stride) }, endless)
 }
 
-// Returns the first step whose own frame is at or past `end`, whatever its window, or `endless` if
-// there's none.
+// Returns the first step that has run out, or `endless` if there's none.
 internal fn Pattern.runs_out_at(self, end: Number) -> Number {
+  claim every step in 0..endless { (step >= result) == @has_run_out(step, end) }
+
   Pattern { ..self, after: 0 }.first_step_reaching(end)
 }
 

@@ -1,5 +1,5 @@
 // The harms that a pipeline must never meet, whatever calls it makes and however many.
-import ./collector { Collector, stays_jammed }
+import ./collector { Collector, Start, stays_jammed }
 import ./graph { Limit, StageId }
 import ./pattern { Number, endless }
 
@@ -9,6 +9,7 @@ pub type Call =
   | finish(StageId, Number)
   | advance(StageId, Number)
   | end_at(StageId, Number)
+  | end_film(StageId, Number)
   | set_limit(StageId, Limit?)
   | collect
 
@@ -25,7 +26,8 @@ fn make(edit frames: Collector<Int>, call: Call) {
     }
   }
 
-  claim call is :set_limit(_, _) | :advance(_, _) | :end_at(_, _)
+  claim frames.ends_no_later_than(old frames)
+  claim call is :set_limit(_, _) | :advance(_, _) | :end_at(_, _) | :end_film(_, _)
     or frames.has_only_worked(old frames)
 
   match call {
@@ -34,6 +36,7 @@ fn make(edit frames: Collector<Int>, call: Call) {
     :finish(stage, step) => frames.finish(stage, step) catch _ {}
     :advance(stage, step) => frames.advance(stage, step) catch _ {}
     :end_at(stage, end) => frames.end_at(stage, end) catch _ {}
+    :end_film(stage, end) => frames.end_film(stage, end) catch _ {}
     :set_limit(stage, limit) => frames.set_limit(stage, limit) catch _ {}
     :collect => _ = frames.collect()
   }
@@ -101,7 +104,7 @@ pub fn no_jam_clears_by_itself(edit frames: Collector<Int>, stage: StageId, call
     // The stage stays in a group that's stuck, which proofs/jams.stet defines.
     invariant frames.is_jammed(stage.index)
 
-    if call is :set_limit(_, _) | :advance(_, _) | :end_at(_, _) { return true }
+    if call is :set_limit(_, _) | :advance(_, _) | :end_at(_, _) | :end_film(_, _) { return true }
     spec before = frames
     make(edit frames, call)
     proof stays_jammed(before, frames, stage.index)
@@ -116,6 +119,30 @@ pub fn no_standstill_goes_unexplained(frames: Collector<Int>, stage: StageId) ->
   claim if frames.is_at_standstill() { result }
 
   frames.next_step(stage) is none or (frames.holdup(stage) is :jammed(full) and not full.is_empty())
+}
+
+// Once the film is ended, no stage that the end reaches starts a step at which all of its inputs
+// that count have run out.
+pub fn no_stage_runs_past_the_film(
+  edit frames: Collector<Int>,
+  named: StageId,
+  end: Number,
+  calls: [Call],
+  stage: StageId,
+) -> Start? {
+  claim if result is some(:started(step)) {
+    not frames.has_run_out(old frames, named.index, stage.index, step)
+  }
+
+  frames.end_film(named, end) catch _ { return none }
+  var later = copy frames
+  for call in calls {
+    invariant later.ends_no_later_than(frames)
+
+    make(edit later, call)
+  }
+
+  later.start(stage)
 }
 
 // The check that each call makes of its ids passes any that belongs to the graph.

@@ -87,9 +87,19 @@ pub fn Suspects.add_input(edit self, needs: Needs, stage: Size, steps: Span) {
 // Adds the input of some steps, with no search for the frames that they share with other steps.
 pub fn Suspects.add_all_input(edit self, needs: Needs, stage: Size, steps: Span) {
   require stage < needs.nodes.size, @spans.size == needs.nodes.size
+  claim @has_all(old self)
+  claim every step in steps.start..steps.end { @has_input(needs, stage, step) }
 
   if steps.is_empty() { return }
-  for input in needs.nodes[stage].inputs { @add(input.source.index, input.pattern.windows(steps)) }
+  for at, input in needs.nodes[stage].inputs {
+    invariant every i in 0..at {
+      every step in steps.start..steps.end {
+        @has_window(needs, needs.nodes[stage].inputs[i], step)
+      }
+    }
+
+    @add(input.source.index, input.pattern.windows(steps))
+  }
 }
 
 // Adds the input of the unstarted steps that would make these frames of an on-demand stage.
