@@ -65,5 +65,5 @@ The rest:
   even in the searches' slow case.
 - Ending the film goes by the ends as that call leaves them. A later `end_at` moves no other stage's
   end, until the film is ended again.
-- An end of `endless` is carried downstream as the number 2^61, since no frame exists from there on.
+- An end of `endless` is carried downstream as 2^61, since no frame exists from there on.
   An input that wouldn't run out before step 2^61 never does.

@@ -48,8 +48,9 @@ A stage does numbered steps, from `first` (0) up to but not including `end` (`en
 | Frame 5 at every step | `Pattern { stride: 0, offset: 5 }` |
 
 An `:every_step` stage does all of its steps, as one that writes files must. An `:on_demand` stage
-does only those whose frames some other stage could still ask for. A stage doesn't end when its
-input does, so give each `:every_step` stage an `end`, or call `end_at` when you learn it.
+does only those whose frames some other stage could still ask for. A stage doesn't end by itself
+when its input does, so give each `:every_step` stage an `end`, or call `end_film` when you learn
+the film's length (see A reel of unknown length).
 
 ## Running it
 | Call | What it does |
@@ -61,6 +62,7 @@ input does, so give each `:every_step` stage an `end`, or call `end_at` when you
 | `finish(stage, step)` | Ends a step with no frame. |
 | `advance(stage, step)` | Gives up the unstarted steps before this one. It fails if that's a step back. |
 | `end_at(stage, end)` | Gives up the unstarted steps from this one on. It fails if that would add steps. |
+| `end_film(stage, end)` | Does the same, and also ends the stages downstream where their input runs out. It fails just when `end_at` would. |
 | `collect()` | Hands back the `freed` frames, to drop or reuse, and lists the running steps that are `canceled`. Stop those, and `finish` them to release their input. |
 | `top_holder()`, `holdings()` | Names the stage that holds the most bytes, or ranks them all. |
 | `held_bytes` | The size of all the frames in memory. |
@@ -74,6 +76,79 @@ fails with the reason, as the example does. If your frames come from a pool, tak
     if frames.deliver(scan, step, buffer, bytes) is :refused(_, unused) { pool.push(unused) }
 
 To share a collector between workers, put it behind a port, as tests/workers.tests does.
+
+## A reel of unknown length
+Declare the stages with no `end`. When the scanner runs out, call `end_film` with the number of
+frames on the reel, and keep running until every stage is finished. Here the reel turns out to have
+100, so archive does 100 steps and thumbnails does 5.
+
+```stet
+import lab/framegc { Collector, Graph, Input, Pattern, Stage }
+
+// This stands for a scanner, which returns none when the reel runs out.
+fn scan_frame(number: Int) -> Text? {
+  if number < 100 { "the pixels of frame {number}" } else { none }
+}
+
+fn main() {
+  var graph = Graph.new()
+  scan = graph.add(Stage { name: "scan", work: :on_demand, limit: 8 })
+  each_frame = Input { source: scan }
+  archive = graph.add(Stage { name: "archive", work: :every_step, inputs: [each_frame] })
+  sparse = Input { source: scan, pattern: Pattern { stride: 24 } }
+  thumbnails = graph.add(Stage { name: "thumbnails", work: :every_step, inputs: [sparse] })
+  var frames = Collector<Text>.new(graph)
+  var archived = 0, shrunk = 0
+
+  while [scan, archive, thumbnails].any(stage => frames.holdup(stage) is not :finished) {
+    while frames.start(scan) is :started(number) {
+      if scan_frame(number) is some(pixels) {
+        frames.deliver(scan, number, pixels, bytes: 50_000_000).or_fail()
+      } else {
+        frames.end_film(scan, number)
+        frames.finish(scan, number)
+      }
+    }
+
+    while frames.start(archive) is :started(step) {
+      archived += 1
+      frames.finish(archive, step)
+    }
+
+    while frames.start(thumbnails) is :started(step) {
+      shrunk += 1
+      frames.finish(thumbnails, step)
+    }
+
+    _ = frames.collect()
+  }
+
+  Console.print("archived {archived} frames, and made {shrunk} thumbnails")
+}
+```
+
+- Call `end_film` before you `finish` the step that found no film. Otherwise another worker could
+  start a reader's step for that frame in between.
+- If several workers run out, each can call it. The earliest end stands, and a later one fails with
+  `:takes_back_progress`, which that worker can ignore.
+- An on-demand scan skips the frames that nobody wants, so the step that finds no film may be some
+  way past the reel's end. Give the scanner's own count if it has one.
+
+### How the end is carried
+An input *counts* if its stride isn't 0, and its source is the stage that you named or another that
+the end reaches. The end reaches each stage that has such an input, on demand or not. The input
+*runs out* at the first step from 0 for which `step * stride + offset` is at or past its source's
+end. The stage then ends where the last of those inputs runs out, unless it ends sooner already.
+
+| If scan ends at 100, a stage that reads it with | Ends at |
+|-|-|
+| `Pattern {}`, or any window | 100 |
+| `Pattern { stride: 24 }` | 5 |
+| `Pattern { offset: 12 }` | 88 |
+| Two inputs, at offsets of 12 and -5 | 105 |
+| `Pattern { stride: 0, offset: 5 }` | The end that it had, so give it one of its own |
+
+Running steps carry on, and it's the next collection that frees frames and cancels work.
 
 ## Limiting memory
 Without a limit, a fast stage runs as far ahead as it can. Declare it with `limit: 8`, and it has
@@ -107,7 +182,7 @@ from the stage that you ask about, and gives the first answer that applies to th
 | `:finished` | Your stage is done, and has no running step. | Nothing. |
 | `:collect` | A full one has a frame that the next collection would free. | Call `collect`. |
 | `:busy(stages)` | These have a running step, or could start one. | Let them work. In a stall, look at their workers, since the top holder may only be waiting for them. |
-| `:jammed(stages)` | None of them can move, and these are full. | Raise their limits, or give up steps by `advance` or `end_at`. Waiting won't help. |
+| `:jammed(stages)` | None of them can move, and these are full. | Raise their limits, or give up steps by `advance`, `end_at` or `end_film`. Waiting won't help. |
 
 A list has each stage once, in the order of declaration, with its id as `stage` and its `name`.
 
@@ -165,7 +240,12 @@ eight such frames however long the film is, and 20 ms with a million. Through on
 split and join, it takes 0.2 ms for 60 (which is 2^60 paths) and 70 ms for 1,000. test/limited.stet
 prints these times.
 
-One call does cost more with a wider window. If you `advance` an on-demand stage past steps that
+`end_film` looks at each stage and input, and makes no search. It takes about 20 ns with two stages,
+however long the film is and however many frames are held. Through stages that split and join, it
+takes 1 µs for 60, 20 µs for 1,000 and 50 ms for a million. test/ending.stet prints these times. The
+next collection looks at each frame in memory from the window of the first step that was given up.
+
+One other call costs more with a wider window. If you `advance` an on-demand stage past steps that
 nobody wants, the next collection looks at each frame in memory that those steps cover and its
 wanted ones don't. With a window of 10,001 that took 0.4 ms each time. `start` passes over such
 steps by itself, and `end_at(stage, 0)` retires a stage for good.
@@ -173,9 +253,9 @@ steps by itself, and `end_at(stage, 0)` retires a stage for good.
 At worst, one search doubles in time and memory with each on-demand stage. That takes a row of them
 which each read the one before at offsets that are far apart, such as 0 and 2^k for stage k. With 20
 of those, a `next_step` took up to 0.8 s and 100 MB, and with 22 it took up to 3.3 s and 330 MB. Any
-call may search, including `holdup`. No exact answer is known to avoid this in general, since
-whether such a row needs a frame is the subset-sum problem. A plain window, or paths that split and
-join at the same frames, don't have this cost.
+call but `end_film` may search, including `holdup`. No exact answer is known to avoid this in
+general, since whether such a row needs a frame is the subset-sum problem. A plain window, or paths
+that split and join at the same frames, don't have this cost.
 
 ## What's proved
 These hold for every graph, every frame number and every order of calls.
@@ -192,9 +272,13 @@ These hold for every graph, every frame number and every order of calls.
 - **"Could ask" follows the graph that you declared,** with every input and no others, and with the
   needs that pass through on-demand stages. No call changes a stage's inputs, `work` or name.
 - **Progress only moves forward.** `advance` and `end_at` fail exactly when asked to take it back.
-  `finish` and `deliver` succeed exactly when the step is running and the bytes fit. A call changes
-  only its own stage's progress, as the table above says. One that's refused gives a true reason,
-  and changes nothing.
+  `finish` and `deliver` succeed exactly when the step is running and the bytes fit. Apart from
+  `end_film`, a call changes only its own stage's progress, as the table above says. One that's
+  refused gives a true reason, and changes nothing.
+- **The film ends where it should.** `end_film` fails just when `end_at` would. Otherwise your stage
+  ends where you said, and each that the end reaches gives up just the steps at which all of its
+  inputs that count have run out, going by the ends that the call leaves. It never starts one of
+  those, whatever calls follow. No other stage's end changes, and no running step, frame or limit.
 - **The answers are exact.** `next_step` and `start` choose the first wanted step, and `start` waits
   just when some of that step's input is still to come. `get` gives a frame, none or a refusal as
   the table says.
@@ -204,8 +288,9 @@ These hold for every graph, every frame number and every order of calls.
 - **`holdup` is exact.** It gives the first answer in its table that applies, and lists just the
   stages that the table says, once each and in order.
 - **A jam is real, and a standstill is explained.** A jammed stage can't start, whatever is started,
-  ended or collected, until `set_limit`, `advance` or `end_at` is called. When nothing can start,
-  end or be freed, each stage that isn't done is jammed. A jam always lists at least one stage.
+  ended or collected, until `set_limit`, `advance`, `end_at` or `end_film` is called. When nothing
+  can start, end or be freed, each stage that isn't done is jammed. A jam always lists at least one
+  stage.
 - **A collector takes just its graph's ids.** No call returns if it's given an id that isn't equal
   to one that `add` returned for that graph, and no stage is added with such an input. The check
   that the calls make passes each of the graph's own, and the collector hands out no others. Which
@@ -215,9 +300,9 @@ These hold for every graph, every frame number and every order of calls.
   `top_holder`.
 - **Every call ends, and no index or sum goes out of range,** apart from the cases below.
 
-The main claims are in collector.stet, holdings.stet, limits.stet, holdup.stet and proved.stet, and
-needs.stet defines "could ask". proofs/suspects.stet explains why a collection can look at so few
-frames and miss none, and proofs/jams.stet why a jam lasts.
+The main claims are in collector.stet, holdings.stet, limits.stet, holdup.stet, ending.stet and
+proved.stet, and needs.stet defines "could ask". proofs/suspects.stet explains why a collection can
+look at so few frames and miss none, and proofs/jams.stet why a jam lasts.
 
 ## Where the proofs stop
 - They're checked for the frame types that this project uses, and those in proved.stet for `Int`.
@@ -226,9 +311,9 @@ frames and miss none, and proofs/jams.stet why a jam lasts.
 - They don't limit the depth of a search, so a long enough row of on-demand stages overflows the
   stack.
 - The only guards that aren't proved are those five recursive calls, and the count of a stage's
-  frames in `holdings`, which would overflow at 2^63. `stet add` also reports four loops, and three
-  calls of `panic` in stream.stet and holdup.stet. `stet prove` shows that those end and can't be
-  reached.
+  frames in `holdings`, which would overflow at 2^63. `stet add` also reports four loops, and four
+  calls of `panic` in stream.stet, holdup.stet and ending.stet. `stet prove` shows that those end
+  and can't be reached.
 - They take the `bytes` that you give `deliver` on trust.
 
 ## What's checked at run time
@@ -252,11 +337,13 @@ This has two limits:
   brute-force model that shares no code with them, on graphs of up to twelve stages, windows of up
   to 21 frames, and numbers near 0, 2^32, 2^60 and `endless`.
 - That their idea of places and of what a stage depends on is too, on graphs of up to nine stages.
+- That their idea of where the film ends is too, on graphs of up to twelve.
 - That raising the limits that each jam lists ends with the same frames made as with no limits.
 - Which frame `start` names when it's waiting for several.
 - That two ids are equal just when their positions and names match, and that every call, including
   `add`, accepts just those. Pairs of graphs with lookalike names are drawn for this.
 - That workers can share a collector through a port, and get their refused buffers back through it.
 - That a task can clear the jams of workers that are running beside it.
+- That scanners which run out in any order can each end the film, while other workers run.
 - That a program which ignores what `deliver` returns doesn't compile.
 - That a program with a frame type of its own can be released, without redoing these proofs.

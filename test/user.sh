@@ -27,6 +27,9 @@ run_example() {
 }
 
 run_example 2
+echo "archived 100 frames, and made 5 thumbnails" | diff - printed
+
+run_example 3
 echo "scan is jammed, so its limit goes up to 5" | diff - printed
 
 run_example 1
