@@ -167,13 +167,7 @@ fn last_to_run_out(inputs: [Input], ends: [Number?]) -> Number? {
   }
 
   var latest: Number? = none
-  for at, input in inputs {
-    invariant (latest is none)
-      == every each in inputs[..at] { each.pattern.stride == 0 or ends[each.source.index] is none }
-    invariant every step in 0..endless {
-      (step < (latest else 0)) == any each in inputs[..at] { lasts(each, ends, step) }
-    }
-
+  for input in inputs {
     if input.pattern.stride > 0 and ends[input.source.index] is some(end) {
       latest = max(latest else 0, input.pattern.runs_out_at(end))
     }

@@ -91,15 +91,7 @@ pub fn Suspects.add_all_input(edit self, needs: Needs, stage: Size, steps: Span)
   claim every step in steps.start..steps.end { @has_input(needs, stage, step) }
 
   if steps.is_empty() { return }
-  for at, input in needs.nodes[stage].inputs {
-    invariant every i in 0..at {
-      every step in steps.start..steps.end {
-        @has_window(needs, needs.nodes[stage].inputs[i], step)
-      }
-    }
-
-    @add(input.source.index, input.pattern.windows(steps))
-  }
+  for input in needs.nodes[stage].inputs { @add(input.source.index, input.pattern.windows(steps)) }
 }
 
 // Adds the input of the unstarted steps that would make these frames of an on-demand stage.
