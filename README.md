@@ -258,10 +258,11 @@ general, since whether such a row needs a frame is the subset-sum problem. A pla
 that split and join at the same frames, don't have this cost.
 
 ## What's proved
-These hold for every graph, every frame number and every order of calls.
+These hold for every graph, every frame number and every order of calls, as long as no call panics
+(see Where the proofs stop).
 
 - **No frame is lost.** Once a frame is delivered, a stage that may ask for it gets that very frame
-  from `get`, whatever calls came between. A frame that no stage could ask for stays that way.
+  from `get`, whatever calls came between. Once no stage could ask for a frame, none ever can again.
 - **A refused frame comes back.** `deliver` either stores the frame, or returns that very frame and
   stores nothing.
 - **No frame is kept too long.** A collection frees exactly the frames that no stage could ask for,
@@ -275,10 +276,11 @@ These hold for every graph, every frame number and every order of calls.
   `finish` and `deliver` succeed exactly when the step is running and the bytes fit. Apart from
   `end_film`, a call changes only its own stage's progress, as the table above says. One that's
   refused gives a true reason, and changes nothing.
-- **The film ends where it should.** `end_film` fails just when `end_at` would. Otherwise your stage
-  ends where you said, and each that the end reaches gives up just the steps at which all of its
-  inputs that count have run out, going by the ends that the call leaves. It never starts one of
-  those, whatever calls follow. No other stage's end changes, and no running step, frame or limit.
+- **The film ends as "How the end is carried" says.** `end_film` fails just when `end_at` would.
+  Otherwise your stage ends where you said. Each stage that the end reaches gives up just the steps
+  at which all of its inputs that count have run out, and never starts one of those. No other
+  stage's end changes, and no running step, frame or limit. If a stage on the way already ends
+  sooner, its readers run out at that earlier end, even if it has delivered later frames.
 - **The answers are exact.** `next_step` and `start` choose the first wanted step, and `start` waits
   just when some of that step's input is still to come. `get` gives a frame, none or a refusal as
   the table says.
@@ -298,7 +300,8 @@ These hold for every graph, every frame number and every order of calls.
 - **Memory is counted correctly.** `held_bytes` is the sum of the sizes of the frames in memory.
   `holdings` counts what each stage could ask for and ranks the stages, and no stage holds more than
   `top_holder`.
-- **Every call ends, and no index or sum goes out of range,** apart from the cases below.
+- **No call runs forever, and no index or sum goes out of range.** The one exception is the count of
+  a stage's frames in `holdings`, which would overflow at 2^63.
 
 The main claims are in collector.stet, holdings.stet, limits.stet, holdup.stet, ending.stet and
 proved.stet, and needs.stet defines "could ask". proofs/suspects.stet explains why a collection can
@@ -308,13 +311,13 @@ look at so few frames and miss none, and proofs/jams.stet why a jam lasts.
 - They're checked for the frame types that this project uses, and those in proved.stet for `Int`.
   They assume that Stet's own libraries work as they say, and that memory doesn't run out.
 - They don't limit time or memory, and a search can be slow (see Speed).
-- They don't limit the depth of a search, so a long enough row of on-demand stages overflows the
-  stack.
-- The only guards that aren't proved are those five recursive calls, and the count of a stage's
-  frames in `holdings`, which would overflow at 2^63. `stet add` also reports four loops, and four
-  calls of `panic` in stream.stet, holdup.stet and ending.stet. `stet prove` shows that those end
-  and can't be reached.
+- They don't rule out every panic. A long enough row of on-demand stages overflows the stack, and a
+  bad argument panics (see below). `holdup` and `end_film` also each have an internal check that
+  would panic if this package had a bug. That those two always pass is only tested.
 - They take the `bytes` that you give `deliver` on trust.
+
+`stet add` warns of calls of `panic`, five unproved guards and four loops. The five guards are that
+stack overflow. The loops are proved to end, and the two panics in stream.stet never to happen.
 
 ## What's checked at run time
 A number outside its type's range panics, and so does a `StageId` from another graph, before
