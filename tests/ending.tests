@@ -1,7 +1,7 @@
 // Whole pipelines whose film is ended in one call.
 import framegc { Collector, Graph, Input, Limit, Pattern, Stage, StageId, Work, endless }
 
-import ./lab { collect_from, named }
+import ./lab { collect_from, named, run }
 
 const frame_bytes = 50
 const nearby = Pattern { before: 2, after: 2 }
@@ -49,14 +49,19 @@ fn Film.run(self, edit frames: Collector<Int>, take done: List<Int> = []) -> Lis
   }
 }
 
-// Ends the film on a fresh collector and runs it, which has to leave nothing behind.
-fn Film.run_until(self, stage: StageId, end: Int) -> List<Int> {
-  var frames = Collector<Int>.new(@graph)
-  frames.end_film(stage, end)
-  counts = @run(edit frames)
+// Runs a film that has been ended, which has to leave nothing behind.
+fn Film.run_to_end(self, edit frames: Collector<Int>, take done: List<Int> = []) -> List<Int> {
+  counts = @run(edit frames, done)
   for (each, _) in @stages { expect frames.holdup(each) == :finished }
   expect frames.held_bytes == 0
   counts
+}
+
+// Ends the film on a fresh collector, and runs it.
+fn Film.run_until(self, stage: StageId, end: Int) -> List<Int> {
+  var frames = Collector<Int>.new(@graph)
+  frames.end_film(stage, end)
+  @run_to_end(edit frames)
 }
 
 data WholeLab { film: Film, scan: StageId, denoise: StageId }
@@ -209,4 +214,65 @@ test "an input may never run out, and the end still reaches the stages after it"
   expect frames.next_step(sparse) == 1
   frames.advance(sparse, 2)
   expect frames.next_step(sparse) is none
+}
+
+// Denoise reads scan, and encode reads denoise.
+data Chain { film: Film, scan: StageId, denoise: StageId, encode: StageId }
+
+fn Chain.new(denoise_end: Int = endless, encode_end: Int = endless) -> Chain {
+  var film = Film {}
+  scan = film.add("scan", :on_demand)
+  denoise = film.add("denoise", :on_demand, [reads(scan)], denoise_end)
+  encode = film.add("encode", :every_step, [reads(denoise)], encode_end)
+  Chain { film, scan, denoise, encode }
+}
+
+// Returns a collector in which scan has delivered 50 frames, and denoise the first `count`.
+fn Chain.denoised(self, count: Int) -> Collector<Int> {
+  var frames = Collector<Int>.new(@film.graph)
+  expect run(edit frames, @scan, 50, frame_bytes).size == 50
+  expect run(edit frames, @denoise, count, frame_bytes).size == count
+  frames
+}
+
+test "the frames that a retired stage made are still read, up to the film's end" {
+  chain = Chain.new(encode_end: each(endless, 50))
+  var frames = chain.denoised(50)
+  for step in 0..10 {
+    expect frames.start(chain.encode) == :started(step)
+    frames.finish(chain.encode, step)
+  }
+
+  (end, held_bytes, steps_left) = each((100, 2000, 40), (30, 1000, 20))
+  frames.end_at(chain.denoise, 0)
+  frames.end_film(chain.scan, end)
+  _ = frames.collect()
+  expect frames.held_bytes == held_bytes
+  expect chain.film.run_to_end(edit frames, done: [50, 50, 10]) == [50, 50, 10 + steps_left]
+}
+
+test "a retired stage's running steps are read too, but not those that it gave up" {
+  chain = Chain.new()
+  var frames = chain.denoised(48)
+  for step in [48, 49] { expect frames.start(chain.denoise) == :started(step) }
+  frames.advance(chain.denoise, 80)
+  frames.end_at(chain.denoise, 0)
+  frames.end_film(chain.scan, 100)
+  expect frames.collect().canceled == []
+  for step in [48, 49] {
+    frames.deliver(chain.denoise, step, step, frame_bytes).or_fail()
+  }
+
+  expect chain.film.run_to_end(edit frames, done: [50, 50]) == [50, 50, 50]
+}
+
+test "the readers of a stage that has started nothing go by its end" {
+  Chain { film, scan, denoise, .. } = Chain.new()
+  var frames = Collector<Int>.new(film.graph)
+  frames.end_at(denoise, 0)
+  frames.end_film(scan, 100)
+  expect film.run_to_end(edit frames) == [0, 0, 0]
+
+  short = Chain.new(denoise_end: 50)
+  expect short.film.run_until(short.scan, 100) == [50, 50, 50]
 }
