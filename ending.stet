@@ -34,6 +34,11 @@ internal spec fn Collector.has_run_out(
   }
 }
 
+spec fn Collector.has_or_is_making(self, stage: Size, frame: Number) -> Bool {
+  @holds(stage, frame)
+    or (stage < @needs.nodes.size and @needs.nodes[stage].progress.is_running(frame))
+}
+
 internal spec fn Collector.ends_no_later_than(self, before: Collector<T>) -> Bool {
   @needs.nodes.size == before.needs.nodes.size and every stage, node in @needs.nodes {
     node.progress.end <= before.needs.nodes[stage].progress.end
@@ -81,6 +86,26 @@ pub fn Collector.end_film(edit self, stage: StageId, end: Number) fails Refusal 
         frame = step * input.pattern.stride + input.pattern.offset
         if input.source == stage and input.pattern.stride > 0 and frame < end {
           step < @needs.nodes[other].progress.end
+        }
+      }
+    }
+  }
+
+  // Nor is any work thrown away. If a stage on the way has made a frame of the film, or is making
+  // it, its readers keep their steps up to that frame, however early it has been ended.
+  claim every other, node in before.nodes {
+    every input in node.inputs {
+      source = input.source.index
+      every frame in 0..endless {
+        if end_reaches(before, first, source)
+            and (old self).has_or_is_making(source, frame)
+            and not @has_run_out(old self, first, source, frame) {
+          every step in 0..node.progress.end {
+            if input.pattern.stride > 0
+                and step * input.pattern.stride + input.pattern.offset <= frame {
+              step < @needs.nodes[other].progress.end
+            }
+          }
         }
       }
     }

@@ -67,12 +67,30 @@ test "it agrees on every stage's end, when the film is ended at any stage" (seed
   set_time_limit(120s)
   var rng = random.new(seed)
   for shape in [Shape { stage_counts: [6, 12] }, far_apart] {
-    fresh = random_pair(edit rng, shape)
-    for index, stage in fresh.model.stages {
-      for end in [0, min(fresh.origins[index] + rng.below(16), endless), stage.end] {
-        var pair = copy fresh
-        pair.end_film(index, end)
-      }
+    random_pair(edit rng, shape).check_endings(edit rng)
+  }
+}
+
+test "it agrees on every stage's end, when stages have worked and then been retired" (seed: Int) {
+  set_time_limit(120s)
+  var rng = random.new(seed)
+  for shape in [Shape { stage_counts: [3, 4, 6], has_endless_stages: false }, far_apart] {
+    var pair = random_pair(edit rng, shape)
+    for _ in 0..rng.below(120) { pair.act(edit rng, shape) }
+    for index in 0..pair.ids.size {
+      if rng.below(3) == 0 { pair.end_at(index, pair.origins[index] + rng.below(3)) }
+    }
+
+    pair.check_endings(edit rng)
+  }
+}
+
+// Ends the film at each stage of a copy, in a few places.
+fn Pair.check_endings(self, edit rng: Rng) {
+  for index, stage in @model.stages {
+    for end in [0, min(@origins[index] + rng.below(16), endless), stage.end] {
+      var pair = copy self
+      pair.end_film(index, end)
     }
   }
 }
@@ -294,6 +312,7 @@ fn Pair.start(edit self, index: Size) {
     :started(step) => {
       expect answer == :started(step)
       @model.stages[index].next = step + 1
+      @model.stages[index].started.add(step)
       @model.stages[index].running.add(step)
     }
   }

@@ -9,6 +9,7 @@ pub data ModelStage {
   next: Int,
   end: Int,
   limit: Int?,
+  started: Set<Int> = Set(),
   running: Set<Int> = Set(),
   canceled: Set<Int> = Set(),
   held: Map<Int, Int> = Map(),  // The size of each frame in memory.
@@ -105,9 +106,14 @@ pub fn Model.collect(edit self) -> (List<Frame>, List<Frame>) {
 // Ends a stage, and each one that the end reaches.
 pub fn Model.end_film(edit self, index: Size, end: Int) {
   @stages[index].end = end
+  var readers_ends = Map<Size, Int>.of_pairs([(index, end)])
   for reader in 0..@stages.size {
-    latest = @counted_inputs(reader, index).map(input => @runs_out_at(input)).max() else continue
-    if latest < @stages[reader].end { @stages[reader].end = latest }
+    inputs = @counted_inputs(reader, index)
+    latest = inputs.map(input => input.runs_out_at(readers_ends[input.source])).max() else continue
+    edit stage = @stages[reader]
+    stage.end = min(stage.end, latest)
+    after_started = stage.started.map(step => step + 1).max() else 0
+    readers_ends[reader] = min(max(stage.end, after_started), latest)
   }
 }
 
@@ -119,12 +125,12 @@ fn Model.counted_inputs(self, index: Size, named: Size) -> List<ModelInput> {
 }
 
 // Counts the steps before an input runs out, a binary digit at a time since there may be 2^62.
-fn Model.runs_out_at(self, input: ModelInput) -> Int {
+fn ModelInput.runs_out_at(self, end: Int) -> Int {
   var count = 0
   for digit in reverse 0..63 {
     step = count + ((1 << digit) - 1)
-    frame = i128(step) * i128(input.stride) + i128(input.offset)
-    if frame < @stages[input.source].end { count = step + 1 }
+    frame = i128(step) * i128(@stride) + i128(@offset)
+    if frame < end { count = step + 1 }
   }
 
   count
