@@ -1,10 +1,7 @@
 # Notes
 
 ## Open questions
-- Ending the film is to end each stage that it reaches where its input runs out. But a stage may
-  already end sooner, as when archive is declared to end at 50 and the film ends at 100. Moving that
-  end later would break rule 3, so it stays at 50, and archive's readers run out from there. Is that
-  what you want?
+None.
 
 ## Rules that must always hold
 1. A frame is never freed while any stage could still ask for it under its declared pattern.
@@ -29,6 +26,7 @@
     that count have run out.
 16. Ending the film changes the ends of just the named stage and those that the end reaches. It
     changes no running step, frame or limit.
+17. Ending the film never moves a stage's own end later.
 
 ## Other rules
 The owner has settled these five:
@@ -65,5 +63,7 @@ The rest:
   even in the searches' slow case.
 - Ending the film goes by the ends as that call leaves them. A later `end_at` moves no other stage's
   end, until the film is ended again.
+- For the end that a stage's readers go by, a step counts as started even if it was then canceled,
+  or ended with no frame.
 - An end of `endless` is carried downstream as 2^61, since no frame exists from there on.
   An input that wouldn't run out before step 2^61 never does.

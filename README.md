@@ -140,6 +140,12 @@ the end reaches. The end reaches each stage that has such an input, on demand or
 *runs out* at the first step from 0 for which `step * stride + offset` is at or past its source's
 end. The stage then ends where the last of those inputs runs out, unless it ends sooner already.
 
+The readers of the stage that you named go by the end that you gave. Any other stage may have made
+frames before it was ended sooner. So its readers take its end to be the later of its own end and
+the step after the last one that it ever started, though never later than where its input runs out.
+A step that was only given up or passed over wasn't started. If denoise makes 50 frames and you
+retire it by `end_at(denoise, 0)`, ending the film at scan's 100 leaves its readers all 50.
+
 | If scan ends at 100, a stage that reads it with | Ends at |
 |-|-|
 | `Pattern {}`, or any window | 100 |
@@ -279,8 +285,10 @@ These hold for every graph, every frame number and every order of calls, as long
 - **The film ends as "How the end is carried" says.** `end_film` fails just when `end_at` would.
   Otherwise your stage ends where you said. Each stage that the end reaches gives up just the steps
   at which all of its inputs that count have run out, and never starts one of those. No other
-  stage's end changes, and no running step, frame or limit. If a stage on the way already ends
-  sooner, its readers run out at that earlier end, even if it has delivered later frames.
+  stage's end changes, and no running step, frame or limit. No end moves later.
+- **Ending the film throws no work away.** If a stage that the end reaches has a frame in memory or
+  is making it, from before its input runs out, each reader whose stride isn't 0 keeps the steps
+  that it had up to that frame.
 - **The answers are exact.** `next_step` and `start` choose the first wanted step, and `start` waits
   just when some of that step's input is still to come. `get` gives a frame, none or a refusal as
   the table says.
@@ -312,8 +320,8 @@ look at so few frames and miss none, and proofs/jams.stet why a jam lasts.
   They assume that Stet's own libraries work as they say, and that memory doesn't run out.
 - They don't limit time or memory, and a search can be slow (see Speed).
 - They don't rule out every panic. A long enough row of on-demand stages overflows the stack, and a
-  bad argument panics (see below). `holdup` and `end_film` also each have an internal check that
-  would panic if this package had a bug. That those two always pass is only tested.
+  bad argument panics (see below). `holdup` also has an internal check that would panic if this
+  package had a bug. That it always passes is only tested.
 - They take the `bytes` that you give `deliver` on trust.
 
 `stet add` warns of calls of `panic`, five unproved guards and four loops. The five guards are that

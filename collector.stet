@@ -1,5 +1,5 @@
 // Holds a pipeline's frames, and tells its stages which steps to do.
-part ending, holdings, holdup, limits, proofs/collector, proofs/jams
+part ending, holdings, holdup, limits, proofs/collector, proofs/ending, proofs/jams
 
 import sorted { Entry }
 
@@ -74,7 +74,8 @@ pub type Collector<T: Owned> {
   claim every stage, stream in @streams {
     every number: Number {
       if stream.frames.has(number) {
-        number < endless and not @needs.nodes[stage].progress.is_open(number)
+        progress = @needs.nodes[stage].progress
+        number < progress.after_started and not progress.is_open(number)
       }
     }
   }

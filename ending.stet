@@ -19,19 +19,39 @@ spec fn counts(needs: Needs, first: Size, input: Input) -> Bool {
 }
 
 // Whether the end reaches a stage, and by this step all of its inputs that count have run out.
-internal spec fn Collector.has_run_out(
+spec fn has_run_out(needs: Needs, first: Size, end: Number, stage: Size, step: Int) -> Bool {
+  decreases (stage, 0)
+
+  end_reaches(needs, first, stage) and every input in needs.nodes[stage].inputs {
+    every source_end: Number {
+      if input.source.index < stage
+          and counts(needs, first, input)
+          and readers_go_by(needs, first, end, input.source.index, source_end) {
+        input.pattern.has_run_out(step, source_end)
+      }
+    }
+  }
+}
+
+// Whether a stage's readers take its frames to stop at `stop`, when `first` is ended at `end`.
+spec fn readers_go_by(needs: Needs, first: Size, end: Number, stage: Size, stop: Number) -> Bool {
+  decreases (stage, 1)
+
+  if stage == first { return stop == end }
+  node = needs.nodes.get(stage) else return false
+  latest = max(node.progress.end, node.progress.after_started)
+  (stop == latest or (stop < latest and has_run_out(needs, first, end, stage, stop)))
+    and every step in 0..stop { not has_run_out(needs, first, end, stage, step) }
+}
+
+internal spec fn Collector.would_run_out(
   self,
-  before: Collector<T>,
   first: Size,
+  end: Number,
   stage: Size,
   step: Int,
 ) -> Bool {
-  end_reaches(before.needs, first, stage) and every input in before.needs.nodes[stage].inputs {
-    if counts(before.needs, first, input) {
-      input.source.index < @needs.nodes.size
-        and input.pattern.has_run_out(step, @progress(input.source).end)
-    }
-  }
+  has_run_out(@needs, first, end, stage, step)
 }
 
 spec fn Collector.has_or_is_making(self, stage: Size, frame: Number) -> Bool {
@@ -57,7 +77,8 @@ spec fn Collector.changes_only_ends(self, before: Collector<T>) -> Bool {
 
 // Ends a stage as `end_at` does, and ends each stage downstream where its input runs out, unless it
 // ends sooner already. An input counts if its stride isn't 0 and this call ends its source. Where
-// several count, the last to run out decides. Steps that are running carry on.
+// several count, the last to run out decides. A stage that ends sooner is still read up to the last
+// step that it started, within the film. Steps that are running carry on.
 pub fn Collector.end_film(edit self, stage: StageId, end: Number) fails Refusal {
   spec before = old @needs
   spec first = stage.index
@@ -74,7 +95,7 @@ pub fn Collector.end_film(edit self, stage: StageId, end: Number) fails Refusal 
         other == first
           or (step < node.progress.end)
             == (step < before.nodes[other].progress.end
-              and not @has_run_out(old self, first, other, step))
+              and not has_run_out(before, first, end, other, step))
       }
     }
   }
@@ -99,7 +120,7 @@ pub fn Collector.end_film(edit self, stage: StageId, end: Number) fails Refusal 
       every frame in 0..endless {
         if end_reaches(before, first, source)
             and (old self).has_or_is_making(source, frame)
-            and not @has_run_out(old self, first, source, frame) {
+            and not has_run_out(before, first, end, source, frame) {
           every step in 0..node.progress.end {
             if input.pattern.stride > 0
                 and step * input.pattern.stride + input.pattern.offset <= frame {
@@ -120,11 +141,12 @@ pub fn Collector.end_film(edit self, stage: StageId, end: Number) fails Refusal 
   @check_id(stage)
   if end > @needs.nodes[stage.index].progress.end { fail :takes_back_progress }
   ends = carry_end(@needs, stage.index, end)
+  proof carries_exactly(before, ends, first, end, ends.size)
   for index, carried in ends {
     invariant @changes_only_ends(old self) and @needs.needs_no_more_than(before)
     invariant every other, node in @needs.nodes {
       if other < index and ends[other] is some(new_end) {
-        node.progress.end == new_end
+        node.progress.end == min(new_end, before.nodes[other].progress.end)
       } else {
         identical(node, before.nodes[other])
       }
@@ -134,8 +156,8 @@ pub fn Collector.end_film(edit self, stage: StageId, end: Number) fails Refusal 
   }
 }
 
-// Returns each stage's new end, or none if the end doesn't reach it. A stage comes after all of its
-// sources, so one pass is enough however many paths there are.
+// Returns the end that each stage's readers go by, or none if the end doesn't reach it. A stage
+// comes after all of its sources, so one pass is enough however many paths there are.
 fn carry_end(needs: Needs, first: Size, end: Number) -> List<Number?> {
   require first < needs.nodes.size
   claim result.size == needs.nodes.size
@@ -151,24 +173,24 @@ fn carry_end(needs: Needs, first: Size, end: Number) -> List<Number?> {
 
     node = needs.nodes[stage]
 
-    // A later end would take back the stage's progress.
+    // A stage that was ended early may have frames past its own end.
     if last_to_run_out(node.inputs, ends) is some(step) {
-      ends[stage] = min(step, node.progress.end)
+      ends[stage] = min(step, max(node.progress.end, node.progress.after_started))
     }
   }
 
   ends
 }
 
-// Whether a stage's new end follows from those of its sources.
+// Whether a stage's entry in `ends` follows from those of its sources.
 spec fn is_carried(needs: Needs, ends: [Number?], first: Size, stage: Size) -> Bool {
   require stage < ends.size, ends.size == needs.nodes.size
 
   node = needs.nodes[stage]
   end = ends[stage] else return not end_reaches(needs, first, stage)
-  end_reaches(needs, first, stage) and end <= node.progress.end and every step in 0..endless {
-    (step < end)
-      == (step < node.progress.end and any input in node.inputs { lasts(input, ends, step) })
+  latest = max(node.progress.end, node.progress.after_started)
+  end_reaches(needs, first, stage) and end <= latest and every step in 0..endless {
+    (step < end) == (step < latest and any input in node.inputs { lasts(input, ends, step) })
   }
 }
 
@@ -201,14 +223,15 @@ fn last_to_run_out(inputs: [Input], ends: [Number?]) -> Number? {
   latest
 }
 
-// This doesn't call `end_at`, whose searches can take time for each path through the graph.
+// Ends a stage, unless it ends sooner already. This doesn't call `end_at`, whose searches can take
+// time for each path through the graph.
 fn Collector.cut_short(edit self, stage: Size, end: Number) {
   require stage < @needs.nodes.size
-  proved require end <= @needs.nodes[stage].progress.end
-  claim @needs.nodes[stage].progress.end == end and @needs.changes_only(old @needs, stage)
+  claim @needs.nodes[stage].progress.end == min(end, (old @needs).nodes[stage].progress.end)
+  claim @needs.changes_only(old @needs, stage)
   claim @changes_only_ends(old self) and @needs.needs_no_more_than(old @needs)
 
-  given_up = @needs.end_at(stage, end) else panic("no new end is later than the old one")
+  given_up = @needs.end_at(stage, end) else return
   @suspects.add_all_input(@needs, stage, given_up)
   proof watch_is_kept(@suspects, @needs, old @suspects, old @needs)
 }

@@ -199,6 +199,7 @@ pub spec fn Node.is_fresh(self, declared: Stage) -> Bool {
     and @inputs == declared.inputs
     and @progress.next == declared.first
     and @progress.end == declared.end
+    and @progress.after_started == 0
     and @progress.running.is_empty()
 }
 

@@ -7,11 +7,13 @@ import ./pattern { Number, Span, endless }
 pub type Progress {
   pub readonly next: Number,  // The steps before this have been started or given up.
   pub readonly end: Number,  // The steps from this one on have been given up.
+  pub readonly after_started: Number,  // The step after the last one started, or else 0.
   pub readonly running: SortedMap<Number, ()>,  // Unlike a SortedSet, this has claims.
 }
   claim @running.is_valid()
+  claim @after_started <= @next
   claim every step: Number {
-    if @running.has(step) { step < @next }
+    if @running.has(step) { step < @after_started }
   }
 
   // A stage can't take back its progress, or return to a step that it finished or gave up.
@@ -30,24 +32,30 @@ pub spec fn Progress.is_running(self, step: Int) -> Bool {
 }
 
 pub spec fn Progress.has_started(self, before: Progress, step: Int) -> Bool {
-  @next == step + 1 and @end == before.end and every other: Int {
+  @next == step + 1 and @end == before.end and @after_started == step + 1 and every other: Int {
     @is_running(other) == (other == step or before.is_running(other))
   }
 }
 
 pub spec fn Progress.has_finished(self, before: Progress, step: Int) -> Bool {
-  @next == before.next and @end == before.end and every other: Int {
-    @is_running(other) == (other != step and before.is_running(other))
-  }
+  @next == before.next
+    and @end == before.end
+    and @after_started == before.after_started
+    and every other: Int {
+      @is_running(other) == (other != step and before.is_running(other))
+    }
 }
 
-// Whether the unstarted steps are now these, and the running ones are as they were.
+// Whether the unstarted steps are now these, and the started ones are as they were.
 pub spec fn Progress.has_range(self, before: Progress, next: Int, end: Int) -> Bool {
-  @next == next and @end == end and identical(@running, before.running)
+  @next == next
+    and @end == end
+    and @after_started == before.after_started
+    and identical(@running, before.running)
 }
 
 pub fn Progress.new(first: Number, end: Number) -> Progress {
-  Progress { next: first, end, running: SortedMap.new() }
+  Progress { next: first, end, after_started: 0, running: SortedMap.new() }
 }
 
 // Gives up the unstarted steps before `step` and returns them, or returns none if that's a step
@@ -75,6 +83,7 @@ pub fn Progress.start(edit self, step: Number) -> Span {
   claim @has_started(old self, step)
 
   _ = @running.put(step, ())
+  @after_started = step + 1
   Span { start: replace(edit @next, step + 1), end: step }
 }
 

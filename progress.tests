@@ -29,3 +29,14 @@ test "a running step outlasts an advance and an early end" {
   _ = progress.end_at(0)
   expect progress.next_running(0) == 4
 }
+
+test "a step that's only given up or passed over wasn't started" {
+  var progress = Progress.new(3, 50)
+  _ = progress.advance(5)
+  expect progress.after_started == 0
+  _ = progress.start(7)
+  _ = progress.finish(7)
+  _ = progress.advance(20)
+  _ = progress.end_at(0)
+  expect progress.after_started == 8
+}

@@ -131,7 +131,7 @@ pub fn no_stage_runs_past_the_film(
   stage: StageId,
 ) -> Start? {
   claim if result is some(:started(step)) {
-    not frames.has_run_out(old frames, named.index, stage.index, step)
+    not (old frames).would_run_out(named.index, end, stage.index, step)
   }
 
   frames.end_film(named, end) catch _ { return none }
