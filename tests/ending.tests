@@ -5,6 +5,7 @@ import ./lab { collect_from, named, run }
 
 const frame_bytes = 50
 const nearby = Pattern { before: 2, after: 2 }
+const blocks = Pattern { stride: 24, offset: 12, before: 12, after: 11 }
 
 // Only the stages on demand make frames.
 type Film { graph: Graph = Graph.new(), stages: List<(StageId, Work)> = [] }
@@ -219,11 +220,15 @@ test "an input may never run out, and the end still reaches the stages after it"
 // Denoise reads scan, and encode reads denoise.
 data Chain { film: Film, scan: StageId, denoise: StageId, encode: StageId }
 
-fn Chain.new(denoise_end: Int = endless, encode_end: Int = endless) -> Chain {
+fn Chain.new(
+  denoise_end: Int = endless,
+  encode_end: Int = endless,
+  pattern: Pattern = Pattern {},
+) -> Chain {
   var film = Film {}
   scan = film.add("scan", :on_demand)
   denoise = film.add("denoise", :on_demand, [reads(scan)], denoise_end)
-  encode = film.add("encode", :every_step, [reads(denoise)], encode_end)
+  encode = film.add("encode", :every_step, [Input { source: denoise, pattern }], encode_end)
   Chain { film, scan, denoise, encode }
 }
 
@@ -275,4 +280,54 @@ test "the readers of a stage that has started nothing go by its end" {
 
   short = Chain.new(denoise_end: 50)
   expect short.film.run_until(short.scan, 100) == [50, 50, 50]
+}
+
+// Returns how many steps scan does, and then encode, which reads it in this pattern.
+fn steps_with(pattern: Pattern, end: Int) -> List<Int> {
+  var film = Film {}
+  scan = film.add("scan", :on_demand)
+  _ = film.add("encode", :every_step, [Input { source: scan, pattern }])
+  film.run_until(scan, end)
+}
+
+test "a reader of blocks gets the last one, whichever frame it's declared from" {
+  pattern =
+    each(blocks, Pattern { stride: 24, offset: 23, before: 23 }, Pattern { stride: 24, after: 23 })
+  (end, steps) = each((100, 5), (97, 5), (96, 4), (5, 1), (0, 0))
+  expect steps_with(pattern, end) == [end, steps]
+}
+
+test "the last block is carried downstream" {
+  var film = Film {}
+  scan = film.add("scan", :on_demand)
+  encode = film.add("encode", :on_demand, [Input { source: scan, pattern: blocks }])
+  _ = film.add("archive", :every_step, [reads(encode)])
+  expect film.run_until(scan, 100) == [100, 5, 5]
+}
+
+test "a window adds no step once an earlier one has covered the last frame" {
+  expect steps_with(nearby, 100) == [100, 100]
+  overlapping = Pattern { ..blocks, before: 14, after: 13 }
+  expect steps_with(overlapping, 98) == [98, 4]
+  expect steps_with(overlapping, 99) == [99, 5]
+}
+
+test "a window that leaves gaps adds no step" {
+  (pattern, end) =
+    each((Pattern { ..nearby, stride: 24 }, 96), (Pattern { ..blocks, after: 10 }, 100))
+  var film = Film {}
+  scan = film.add("scan", :on_demand)
+  encode = film.add("encode", :every_step, [Input { source: scan, pattern }])
+  var frames = Collector<Int>.new(film.graph)
+  frames.end_film(scan, end)
+  _ = run(edit frames, scan, 1000)
+  expect run(edit frames, encode, 1000) == [0, 1, 2, 3]
+}
+
+test "a reader of blocks gets the last frames that a retired stage made" {
+  chain = Chain.new(pattern: blocks)
+  var frames = chain.denoised(50)
+  frames.end_at(chain.denoise, 0)
+  frames.end_film(chain.scan, 100)
+  expect chain.film.run_to_end(edit frames, done: [50, 50]) == [50, 50, 3]
 }
