@@ -112,6 +112,22 @@ pub fn Collector.end_film(edit self, stage: StageId, end: Number) fails Refusal 
     }
   }
 
+  // And one whose windows leave no gaps keeps the first step that covers each frame.
+  claim every other, node in before.nodes {
+    every input in node.inputs {
+      pattern = input.pattern
+      every stop: Number {
+        if counts(before, first, input)
+            and pattern.before + 1 + pattern.after >= pattern.stride
+            and readers_go_by(before, first, end, input.source.index, stop) {
+          every step in @needs.nodes[other].progress.end..node.progress.end {
+            every frame in 0..stop { not pattern.is_first_to_cover(step, frame) }
+          }
+        }
+      }
+    }
+  }
+
   // Nor is any work thrown away. If a stage on the way has made a frame of the film, or is making
   // it, its readers keep their steps up to that frame, however early it has been ended.
   claim every other, node in before.nodes {

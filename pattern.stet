@@ -30,6 +30,10 @@ pub spec fn Pattern.covers(self, step: Int, frame: Int) -> Bool {
   center - @before <= frame <= center + @after
 }
 
+pub spec fn Pattern.is_first_to_cover(self, step: Int, frame: Int) -> Bool {
+  @covers(step, frame) and every earlier in 0..step { not @covers(earlier, frame) }
+}
+
 // Whether a step's own frame is at or past its source's end. Its window plays no part.
 pub spec fn Pattern.has_run_out(self, step: Int, end: Int) -> Bool {
   step * @stride + @offset >= end

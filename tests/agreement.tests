@@ -33,10 +33,16 @@ test "it agrees on graphs of up to twelve stages" (seed: Int) {
   compare(Shape { stage_counts: [6, 8, 10, 12], has_endless_stages: false }, seed, calls: 300)
 }
 
+const wide = Shape {
+  stage_counts: [2, 3, 4],
+  strides: [0, 1, 1, 2, 4, 7],
+  margins: [0, 1, 3, 6, 10],
+  has_endless_stages: false,
+}
+
 test "it agrees on wide windows, which may overlap, touch or leave gaps" (seed: Int) {
   set_time_limit(120s)
-  shape = Shape { stage_counts: [2, 3, 4], strides: [0, 1, 1, 2, 4, 7], margins: [0, 1, 3, 6, 10] }
-  compare(Shape { ..shape, has_endless_stages: false }, seed, calls: 240)
+  compare(wide, seed, calls: 240)
 }
 
 const far_apart = Shape { origins: [0, 1 << 32, endless / 2, endless - 12, endless - 4] }
@@ -66,7 +72,7 @@ test "it agrees when the film is ended along the way" (seed: Int) {
 test "it agrees on every stage's end, when the film is ended at any stage" (seed: Int) {
   set_time_limit(120s)
   var rng = random.new(seed)
-  for shape in [Shape { stage_counts: [6, 12] }, far_apart] {
+  for shape in [Shape { stage_counts: [6, 12] }, far_apart, wide] {
     random_pair(edit rng, shape).check_endings(edit rng)
   }
 }
@@ -74,7 +80,7 @@ test "it agrees on every stage's end, when the film is ended at any stage" (seed
 test "it agrees on every stage's end, when stages have worked and then been retired" (seed: Int) {
   set_time_limit(120s)
   var rng = random.new(seed)
-  for shape in [Shape { stage_counts: [3, 4, 6], has_endless_stages: false }, far_apart] {
+  for shape in [Shape { stage_counts: [3, 4, 6], has_endless_stages: false }, far_apart, wide] {
     var pair = random_pair(edit rng, shape)
     for _ in 0..rng.below(120) { pair.act(edit rng, shape) }
     for index in 0..pair.ids.size {

@@ -124,8 +124,26 @@ fn Model.counted_inputs(self, index: Size, named: Size) -> List<ModelInput> {
   })
 }
 
-// Counts the steps before an input runs out, a binary digit at a time since there may be 2^62.
 fn ModelInput.runs_out_at(self, end: Int) -> Int {
+  count = @steps_before(end)
+  if end == 0 or @before + 1 + @after < @stride { return count }
+  if @steps_covering(end - 1).min() is some(step) { max(count, step + 1) } else { count }
+}
+
+// Tries the frame at each place in the window.
+fn ModelInput.steps_covering(self, frame: Int) -> List<Int> {
+  var steps = List<Int>()
+  for distance in -@before..=@after {
+    moved = frame - distance - @offset
+    if moved >= 0 and moved % @stride == 0 { steps.push(moved / @stride) }
+  }
+
+  steps
+}
+
+// Counts the steps whose own frames come before `end`, a binary digit at a time since there may be
+// 2^62.
+fn ModelInput.steps_before(self, end: Int) -> Int {
   var count = 0
   for digit in reverse 0..63 {
     step = count + ((1 << digit) - 1)
