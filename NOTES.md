@@ -1,7 +1,10 @@
 # Notes
 
 ## Open questions
-None.
+- Is "the first step whose window has the last frame" counted from step 0, even for a stage that
+  begins later or has advanced past that step? It is here, as running out always has been. So a
+  stage with two frames on each side and `first: 100` does no step of a film of 100, though its step
+  100 would cover frame 99.
 
 ## Rules that must always hold
 1. A frame is never freed while any stage could still ask for it under its declared pattern.
@@ -27,6 +30,8 @@ None.
 16. Ending the film changes the ends of just the named stage and those that the end reaches. It
     changes no running step, frame or limit.
 17. Ending the film never moves a stage's own end later.
+18. Where an input counts and leaves no gaps, ending the film doesn't take away the first step that
+    covers its source's last frame.
 
 ## Other rules
 The owner has settled these five:

@@ -140,6 +140,10 @@ the end reaches. The end reaches each stage that has such an input, on demand or
 *runs out* at the first step from 0 for which `step * stride + offset` is at or past its source's
 end. The stage then ends where the last of those inputs runs out, unless it ends sooner already.
 
+Windows play one part. If `before + 1 + after` is at least the stride, the input *leaves no gaps*.
+It then doesn't run out until after the first step whose window has its source's last frame, which
+is the one just before the end. If that end is 0, or no window has that frame, this changes nothing.
+
 The readers of the stage that you named go by the end that you gave. Any other stage may have made
 frames before it was ended sooner. So its readers take its end to be the later of its own end and
 the step after the last one that it ever started, though never later than where its input runs out.
@@ -148,8 +152,10 @@ retire it by `end_at(denoise, 0)`, ending the film at scan's 100 leaves its read
 
 | If scan ends at 100, a stage that reads it with | Ends at |
 |-|-|
-| `Pattern {}`, or any window | 100 |
+| `Pattern {}`, with or without a window | 100 |
 | `Pattern { stride: 24 }` | 5 |
+| `Pattern { stride: 24, offset: 12, before: 12, after: 11 }` | 5, since step 4 is the first to cover frame 99 |
+| The same with `after: 10`, which leaves gaps | 4 |
 | `Pattern { offset: 12 }` | 88 |
 | Two inputs, at offsets of 12 and -5 | 105 |
 | `Pattern { stride: 0, offset: 5 }` | The end that it had, so give it one of its own |
@@ -286,9 +292,11 @@ These hold for every graph, every frame number and every order of calls, as long
   Otherwise your stage ends where you said. Each stage that the end reaches gives up just the steps
   at which all of its inputs that count have run out, and never starts one of those. No other
   stage's end changes, and no running step, frame or limit. No end moves later.
-- **Ending the film throws no work away.** If a stage that the end reaches has a frame in memory or
-  is making it, from before its input runs out, each reader whose stride isn't 0 keeps the steps
-  that it had up to that frame.
+- **A retired stage keeps its readers.** Say that a stage which the end reaches has a frame in
+  memory, or is making it, from before its input runs out. Ending the film takes away no step whose
+  `step * stride + offset` is at or before that frame, from any reader whose stride isn't 0.
+- **A reel keeps its last frames.** Where an input counts and leaves no gaps, ending the film never
+  takes away the first step, counting from 0, to cover any frame before its source's end.
 - **The answers are exact.** `next_step` and `start` choose the first wanted step, and `start` waits
   just when some of that step's input is still to come. `get` gives a frame, none or a refusal as
   the table says.

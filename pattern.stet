@@ -34,9 +34,11 @@ pub spec fn Pattern.is_first_to_cover(self, step: Int, frame: Int) -> Bool {
   @covers(step, frame) and every earlier in 0..step { not @covers(earlier, frame) }
 }
 
-// Whether a step's own frame is at or past its source's end. Its window plays no part.
+// Whether a step's own frame is at or past its source's end. But windows that leave no gaps are
+// meant to see every frame, so the first one that has the last frame hasn't run out.
 pub spec fn Pattern.has_run_out(self, step: Int, end: Int) -> Bool {
   step * @stride + @offset >= end
+    and not (@before + 1 + @after >= @stride and end > 0 and @is_first_to_cover(step, end - 1))
 }
 
 // Returns the frames that a step may ask for, apart from any whose numbers can't exist.
@@ -79,8 +81,16 @@ internal fn Pattern.first_step_reaching(self, frame: Number) -> Number {
 internal fn Pattern.runs_out_at(self, end: Number) -> Number {
   claim every step in 0..endless { (step >= result) == @has_run_out(step, end) }
 
-  Pattern { ..self, after: 0 }.first_step_reaching(end)
+  past = Pattern { ..self, after: 0 }.first_step_reaching(end)
+  if @leaves_gaps() or end == 0 or past == endless { return past }
+
+  // This step's window reaches the last frame, so no later one can be the first to have it.
+  is_first_to_have_it = @window(past).start < end and @first_step_reaching(end - 1) == past
+  if is_first_to_have_it { past + 1 } else { past }
 }
+
+// Whether there are frames between neighboring steps' windows.
+fn Pattern.leaves_gaps(self) -> Bool { @before + 1 + @after < @stride }
 
 // Whether neighboring steps ask for some of the same frames.
 internal fn Pattern.overlaps(self) -> Bool { @before + @after >= @stride }

@@ -19,12 +19,22 @@ test "a frame between two windows is reached by the later one" {
   expect Pattern { stride: 0 }.first_step_reaching(1) == endless
 }
 
-test "an input runs out by its stride and offset, whatever its window" {
+test "an input runs out by its stride and offset" {
   expect Pattern { before: 2, after: 2 }.runs_out_at(100) == 100
   expect Pattern { stride: 10, offset: 3 }.runs_out_at(each(84..=93)) == 9
   expect Pattern { offset: 12 }.runs_out_at(10) == 0
   expect Pattern { offset: -5 }.runs_out_at(0) == 5
   expect Pattern { offset: -endless }.runs_out_at(endless) == endless
+}
+
+test "an input with no gaps lasts until a window has had the last frame, if any does" {
+  ahead = Pattern { offset: 12, before: 8 }
+  expect ahead.runs_out_at(4) == 0 and ahead.runs_out_at(each(5..=13)) == 1
+  expect Pattern { before: 2 }.runs_out_at(0) == 0
+  expect Pattern { stride: 4, offset: 3, before: 3 }.runs_out_at(each(5..=8)) == 2
+  expect Pattern { stride: 4, offset: 3, before: 2 }.runs_out_at(7) == 1
+  widest = Pattern { stride: endless, offset: endless, before: endless, after: endless }
+  expect widest.runs_out_at(each(1, endless)) == 1
 }
 
 test "windows overlap when they're wider than the stride" {

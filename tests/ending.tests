@@ -78,7 +78,7 @@ fn WholeLab.new(end: Int = endless) -> WholeLab {
   WholeLab { film, scan, denoise }
 }
 
-test "the end is carried through strides, and windows play no part" {
+test "the end is carried through strides and windows" {
   WholeLab { film, scan, .. } = WholeLab.new()
   expect film.run_until(scan, 100) == [100, 100, 100, 100, 5]
   expect film.run_until(scan, 97) == [97, 97, 97, 97, 5]
