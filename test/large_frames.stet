@@ -1,6 +1,7 @@
-// Runs a minute of film whose frames keep their pixels in fixed arrays. A step's time mustn't grow
-// with the other frames in memory, so a higher limit should cost about the same.
-import framegc { Collector, Graph, Input, Limit, Stage }
+// Times frames that keep their pixels in fixed arrays. A step's time mustn't grow with the size of
+// the other frames in memory, so each run is compared with one that holds no others.
+import framegc { Collector, Graph, Input, Limit, Pattern, Stage }
+import random
 
 const minute = 60 * 24
 const hd = 1920 * 1080 * 3
@@ -12,7 +13,7 @@ data Frame<n> { pixels: [u8; n] }
 
 data WrongFrame { number: Int }
 data WrongCount { freed: Int, held_bytes: Int }
-data TooSlow { limit: Limit }
+data TooSlow { bytes: Int, held: Int }
 
 fn Frame.new(number: Int) -> Frame<n> { Frame { pixels: [u8.wrap(number); n] } }
 
@@ -59,9 +60,57 @@ fn time_film<n>(length: Int, limit: Limit) -> Duration {
   taken
 }
 
+// Delivers and frees frames in a random order, between `held` others that a stalled reader keeps.
+fn time_among<n>(length: Int, held: Int) -> Duration {
+  var graph = Graph.new()
+  scan = graph.add(Stage { name: "scan", work: :every_step, end: length })
+  stride = length / (held + 1)
+  inputs: List<Input> = [Input { source: scan, pattern: Pattern { stride } }]
+  _ = graph.add(Stage { name: "stalled", work: :every_step, inputs, end: held })
+  var frames = Collector<Frame<n>>.new(graph), running = List<Int>()
+  while frames.start(scan) is :started(number) {
+    if number % stride == 0 and number / stride < held {
+      frames.deliver(scan, number, Frame<n>.new(number), bytes: n).or_fail()
+    } else {
+      running.push(number)
+    }
+  }
+
+  var rng = random.new(held)
+  rng.shuffle(edit running)
+  start = Clock.monotonic()
+  for number in running {
+    frames.deliver(scan, number, Frame<n>.new(number), bytes: n).or_fail()
+    freed = frames.collect().freed
+    if freed.size != 1 or frames.held_bytes != held * n {
+      fail WrongCount { freed: freed.size, held_bytes: frames.held_bytes }
+    }
+
+    freed[0].frame.check(number)
+  }
+
+  taken = Clock.monotonic() - start
+  Console.print("{running.size} frames of {n} bytes, among {held} others: {taken.ms()} ms")
+  taken
+}
+
+// These runs are short, so one that's interrupted gets two more tries.
+fn compare_among<n>(length: Int) {
+  for held in [10, 100, 1000] {
+    for tries in 1..=3 {
+      if time_among<n>(length, held) <= time_among<n>(length, held: 0) * allowed_slowdown { break }
+      if tries == 3 { fail TooSlow { bytes: n, held } }
+    }
+  }
+}
+
 fn main() {
+  compare_among<16_384>(length: 200_000)
+  compare_among<262_144>(length: 10_000)
   alone = time_film<hd>(minute, limit: 1)
   for limit in [8, 100] {
-    if time_film<hd>(minute, limit) > alone * allowed_slowdown { fail TooSlow { limit } }
+    if time_film<hd>(minute, limit) > alone * allowed_slowdown {
+      fail TooSlow { bytes: hd, held: limit }
+    }
   }
 }
