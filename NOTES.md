@@ -32,6 +32,7 @@
 17. Ending the film never moves a stage's own end later.
 18. Where an input counts and leaves no gaps, ending the film doesn't take away the first step that
     covers its source's last frame.
+19. A step's time doesn't grow with the size of the other frames in memory.
 
 ## Other rules
 The owner has settled these five:
@@ -61,6 +62,8 @@ The rest:
 - A limit may be any Int from 0 up. A negative one panics, like any number outside its type's range.
 - A stage with no place left counts as full only if `start` would say so. One that's also waiting
   depends just on its sources, and isn't listed in a jam.
+- A minute of HD frames in fixed arrays takes a few seconds at most, whatever the limit. That may
+  cost each small frame a few tens of nanoseconds.
 - Starting a step doesn't get slower as a stage holds more frames. Asking what holds a stage up may
   look at each frame of a full stage, but doesn't get slower with the film's length, and visits each
   stage once however many paths lead to it.

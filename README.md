@@ -269,6 +269,17 @@ call but `end_film` may search, including `holdup`. No exact answer is known to 
 general, since whether such a row needs a frame is the subset-sum problem. A plain window, or paths
 that split and join at the same frames, don't have this cost.
 
+### Large frames
+A frame stays in one place while it's held, so a step's time doesn't grow with the size of the other
+frames. But one that keeps its pixels in a fixed array is moved, byte by byte, as it's delivered and
+freed. A minute of HD (1,440 frames of 6,220,800 bytes) takes 1 to 2 s, with a limit of 1 or of 100.
+test/large_frames.stet prints these times. A minute of 4K (24,883,200 bytes) takes about 9 s.
+
+Such a frame also passes through your own functions' stack, which is 64 MiB unless you build with
+`--stack`. That has room for two 4K frames at once, and for no 8K one. To avoid both that limit and
+the moves, use a `Collector<Box<Frame>>`, or keep the pixels in a `List`. Build a large frame right
+inside the call, as in `Box.of(Frame { pixels: [0; size] })`, to keep it off the stack.
+
 ## What's proved
 These hold for every graph, every frame number and every order of calls, as long as no call panics
 (see Where the proofs stop).
@@ -358,6 +369,8 @@ This has two limits:
 - That their idea of places and of what a stage depends on is too, on graphs of up to nine stages.
 - That their idea of where the film ends is too, on graphs of up to twelve.
 - That raising the limits that each jam lists ends with the same frames made as with no limits.
+- That a step's time doesn't grow with the size of the other frames, and that 4K frames in fixed
+  arrays build and run.
 - Which frame `start` names when it's waiting for several.
 - That two ids are equal just when their positions and names match, and that every call, including
   `add`, accepts just those. Pairs of graphs with lookalike names are drawn for this.

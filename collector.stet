@@ -60,7 +60,8 @@ pub data Collection<T: Owned> {
   canceled: List<FrameId>,
 }
 
-// T is whatever stands for a frame, such as its pixels or a handle to a buffer. It's never copied.
+// T is whatever stands for a frame, such as its pixels or a handle to a buffer. It's moved in
+// and out, which takes time for its own size, and it stays in one place in between.
 pub type Collector<T: Owned> {
   needs: Needs,
   streams: List<Stream<T>>,
@@ -281,7 +282,7 @@ pub fn Collector.get(self, stage: StageId, source: StageId, number: Int) -> read
   @check_id(source)
   if not 0 <= number < endless { return none }
   if not @may_ask(stage, source, number) { fail :outside_pattern }
-  if @streams[source.index].frames.get(number) is some(held) { return held.frame }
+  if @streams[source.index].frames.get(number) is some(held) { return held.frame.value }
   if @needs.nodes[source.index].progress.next_open(number) == number { fail :not_ready }
   none
 }
@@ -329,7 +330,7 @@ pub fn Collector.deliver(
   @check_id(stage)
   total = @held_bytes.checked_add(bytes) else return :refused(:too_many_bytes, frame)
   @finish(stage, step) catch reason { return :refused(reason, frame) }
-  @streams[stage.index].store(step, Held { frame, bytes })
+  @streams[stage.index].store(step, Held { frame: Box.of(frame), bytes })
   @held_bytes = total
   spec earlier = @suspects
   @suspects.add(stage.index, Span.only(step))

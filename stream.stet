@@ -11,7 +11,8 @@ pub data FrameId { stage: StageId, number: Number }
 // A frame that no stage can ask for again. Drop it, or use its memory for another.
 pub data Freed<T: Owned> { stage: StageId, number: Number, frame: T }
 
-pub data Held<T: Owned> { frame: T, bytes: Size }
+// A SortedMap moves its other entries as one comes or goes, so a frame stays behind a pointer.
+pub data Held<T: Owned> { frame: Box<T>, bytes: Size }
 
 pub type Stream<T: Owned> {
   pub readonly name: Text,
@@ -37,7 +38,7 @@ pub spec fn Stream.is_all_needed(self, needs: Needs, stage: Int) -> Bool {
 }
 
 pub spec fn Stream.holds_frame(self, number: Number, frame: T) -> Bool {
-  @frames.get(number) is some(held) and identical(held.frame, frame)
+  @frames.get(number) is some(held) and identical(held.frame.value, frame)
 }
 
 // Whether a collection would have to free a frame or cancel its step, if it weren't needed.
@@ -157,7 +158,10 @@ internal fn Stream.free_unneeded(
       if needs.next_needed_frame(stage, number) == number { continue }
       Held { frame, bytes } = @frames.remove(number) else panic("the frame was just found")
       held_bytes = held_bytes.checked_sub(bytes) else panic("the total includes this frame")
-      freed.push(Freed { stage: needs.nodes[stage].id, number, frame })
+
+      // This is built on the heap, since the stack may have no room for another 4K frame.
+      boxed = Box.of(Freed<T> { stage: needs.nodes[stage].id, number, frame: take frame.value })
+      freed.push(take boxed.value)
     }
   }
 }
