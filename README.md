@@ -162,6 +162,19 @@ retire it by `end_at(denoise, 0)`, ending the film at scan's 100 leaves its read
 
 Running steps carry on, and it's the next collection that frees frames and cancels work.
 
+### Sources of different lengths
+**Ending the film on the shorter of two sources cuts the longer.** Each call of `end_film` counts
+only the inputs that it reaches, and the earliest end stands. Say that mix reads 100 frames of
+picture and 90 of sound. If you end the film on both, in either order, mix does 90 steps, and
+picture's last ten frames go unread. To keep them, end the shorter source alone, and end the film on
+the longer:
+
+    frames.end_at(sound, 90)
+    frames.end_film(picture, 100)
+
+Mix then does 100 steps, and `get` returns none for the sound that's missing. A stage that reads
+only sound is reached by neither call, so end that one yourself.
+
 ## Limiting memory
 Without a limit, a fast stage runs as far ahead as it can. Declare it with `limit: 8`, and it has
 eight *places*. It uses one for each of its running steps, canceled or not, and one for each frame

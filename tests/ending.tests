@@ -331,3 +331,18 @@ test "a reader of blocks gets the last frames that a retired stage made" {
   frames.end_film(chain.scan, 100)
   expect chain.film.run_to_end(edit frames, done: [50, 50]) == [50, 50, 3]
 }
+
+test "the shorter of two sources cuts the longer, unless it's ended alone" {
+  var film = Film {}
+  picture = film.add("picture", :on_demand)
+  sound = film.add("sound", :on_demand)
+  _ = film.add("mix", :every_step, [reads(picture), reads(sound)])
+  var cut = Collector<Int>.new(film.graph), kept = Collector<Int>.new(film.graph)
+  endings = each([(picture, 100), (sound, 90)], [(sound, 90), (picture, 100)])
+  for (source, end) in endings { cut.end_film(source, end) }
+  expect film.run_to_end(edit cut) == [90, 90, 90]
+
+  kept.end_at(sound, 90)
+  kept.end_film(picture, 100)
+  expect film.run_to_end(edit kept) == [100, 90, 100]
+}
