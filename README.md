@@ -209,6 +209,11 @@ from the stage that you ask about, and gives the first answer that applies to th
 | `:busy(stages)` | These have a running step, or could start one. | Let them work. In a stall, look at their workers, since the top holder may only be waiting for them. |
 | `:jammed(stages)` | None of them can move, and these are full. | Raise their limits, or give up steps by `advance`, `end_at` or `end_film`. Waiting won't help. |
 
+**A reader that never ends can hide a jam.** An `:every_step` stage with no end that reads one fixed
+frame, by a stride of 0, can always start another step. So `holdup` goes on answering `:busy` with
+that reader, though its work releases no place and your stage may be stuck for good. Ending the film
+doesn't reach such a reader, so it needs an end of its own. The jam shows once it has finished.
+
 A list has each stage once, in the order of declaration, with its id as `stage` and its `name`.
 
 ### Getting out of a jam

@@ -346,3 +346,22 @@ test "the shorter of two sources cuts the longer, unless it's ended alone" {
   kept.end_film(picture, 100)
   expect film.run_to_end(edit kept) == [100, 90, 100]
 }
+
+test "a reader of one fixed frame hides a jam until it has an end" {
+  var film = Film {}
+  scan = film.add("scan", :on_demand, limit: 4)
+  archive = film.add("archive", :every_step, [Input { source: scan, pattern: nearby }])
+  still = film.add("still", :every_step, [reads(scan, stride: 0)])
+  var frames = Collector<Int>.new(film.graph)
+  expect run(edit frames, scan, 4, frame_bytes) == [0, 1, 2, 3]
+  for step in 0..2 {
+    expect frames.start(archive) == :started(step)
+    frames.finish(archive, step)
+  }
+
+  expect frames.holdup(archive) == :busy([named(still, "still")])
+
+  frames.end_at(still, 10)
+  expect film.run(edit frames, done: [4, 2]) == [4, 2, 10]
+  expect frames.holdup(archive) == :jammed([named(scan, "scan")])
+}
