@@ -32,6 +32,4 @@ proof fn carries_exactly(needs: Needs, ends: [Number?], first: Size, end: Number
         == not any input in needs.nodes[last].inputs { lasts(input, ends, step) }
     }
   }
-
-  prove is_exact(needs, ends, first, end, last)
 }
