@@ -294,9 +294,13 @@ freed. A minute of HD (1,440 frames of 6,220,800 bytes) takes 1 to 2 s, with a l
 test/large_frames.stet prints these times. A minute of 4K (24,883,200 bytes) takes about 9 s.
 
 Such a frame also passes through your own functions' stack, which is 64 MiB unless you build with
-`--stack`. That has room for two 4K frames at once, and for no 8K one. To avoid both that limit and
-the moves, use a `Collector<Box<Frame>>`, or keep the pixels in a `List`. Build a large frame right
-inside the call, as in `Box.of(Frame { pixels: [0; size] })`, to keep it off the stack.
+`--stack`. That has room for two 4K frames at once, and for no 8K one. A development build, such as
+`stet run` makes, puts more copies there, and `collect` takes one of the two. It can run a program
+that handles one 4K frame at a time, but not one that takes them back for a pool.
+
+To avoid both that limit and the moves, use a `Collector<Box<Frame>>`, or keep the pixels in a
+`List`. Build a large frame right inside the call, as in `Box.of(Frame { pixels: [0; size] })`, to
+keep it off the stack.
 
 ## What's proved
 These hold for every graph, every frame number and every order of calls, as long as no call panics

@@ -5,6 +5,7 @@ import random
 
 const minute = 60 * 24
 const hd = 1920 * 1080 * 3
+const uhd = 3840 * 2160 * 3
 
 // This allows for a busy machine, and for frames that no longer fit in the processor's cache.
 const allowed_slowdown = 4
@@ -105,6 +106,9 @@ fn compare_among<n>(length: Int) {
 }
 
 fn main() {
+  // A program that handles one 4K frame at a time has to run even in a development build.
+  _ = time_film<uhd>(24, limit: 8)
+
   compare_among<16_384>(length: 200_000)
   compare_among<262_144>(length: 10_000)
   alone = time_film<hd>(minute, limit: 1)
