@@ -95,26 +95,24 @@ fn time_among<n>(length: Int, held: Int) -> Duration {
   taken
 }
 
-// These runs are short, so one that's interrupted gets two more tries.
-fn compare_among<n>(length: Int) {
-  for held in [10, 100, 1000] {
-    for tries in 1..=3 {
-      if time_among<n>(length, held) <= time_among<n>(length, held: 0) * allowed_slowdown { break }
-      if tries == 3 { fail TooSlow { bytes: n, held } }
-    }
+// Other scripts run beside this one, and may slow just one run of a pair. So a pair gets three
+// tries.
+fn compare<E>(bytes: Int, held: Limit, fewest: Limit, time: fn(Limit) -> Duration fails E) {
+  for _ in 0..3 {
+    if time(held) <= time(fewest) * allowed_slowdown { return }
   }
+
+  fail TooSlow { bytes, held }
 }
 
 fn main() {
   // A program that handles one 4K frame at a time has to run even in a development build.
   _ = time_film<uhd>(24, limit: 8)
 
-  compare_among<16_384>(length: 200_000)
-  compare_among<262_144>(length: 10_000)
-  alone = time_film<hd>(minute, limit: 1)
-  for limit in [8, 100] {
-    if time_film<hd>(minute, limit) > alone * allowed_slowdown {
-      fail TooSlow { bytes: hd, held: limit }
-    }
+  for held in [10, 100, 1000] {
+    compare(16_384, held, 0, count => time_among<16_384>(200_000, held: count))
+    compare(262_144, held, 0, count => time_among<262_144>(10_000, held: count))
   }
+
+  for held in [8, 100] { compare(hd, held, 1, limit => time_film<hd>(minute, limit)) }
 }
