@@ -188,6 +188,20 @@ test "ending a single stage ends no other" {
   expect film.run(edit frames) == [60, 200]
 }
 
+test "a later end of a single stage isn't carried until the film is ended again" {
+  var film = Film {}
+  scan = film.add("scan", :on_demand)
+  _ = film.add("archive", :every_step, [reads(scan)])
+  var frames = Collector<Int>.new(film.graph)
+  frames.end_film(scan, 100)
+  frames.end_at(scan, 60)
+  var ended_again = copy frames
+  expect film.run_to_end(edit frames) == [60, 100]
+
+  ended_again.end_film(scan, 60)
+  expect film.run_to_end(edit ended_again) == [60, 60]
+}
+
 test "a stage that ends sooner keeps its end, and its readers run out from there" {
   var film = Film {}
   scan = film.add("scan", :on_demand)
@@ -271,6 +285,32 @@ test "a retired stage's running steps are read too, but not those that it gave u
   expect chain.film.run_to_end(edit frames, done: [50, 50]) == [50, 50, 50]
 }
 
+test "a retired stage's steps are read even if they ended with no frame" {
+  Chain { film, scan, denoise, encode } = Chain.new()
+  var frames = Collector<Int>.new(film.graph)
+  expect run(edit frames, scan, 10, frame_bytes).size == 10
+  for step in 0..10 {
+    expect frames.start(denoise) == :started(step)
+    frames.finish(denoise, step)
+  }
+
+  frames.end_at(denoise, 0)
+  frames.end_film(scan, 100)
+  for number in [0, 9] { expect frames.get(encode, denoise, number) is none }
+  expect frames.get(encode, denoise, 10) fails :outside_pattern
+  expect film.run_to_end(edit frames, done: [10, 10]) == [10, 10, 10]
+}
+
+test "the named stage's readers go by the end that's given, though it has made later frames" {
+  chain = Chain.new()
+  var frames = chain.denoised(50)
+  _ = frames.collect()
+  frames.end_film(chain.denoise, 20)
+  expect frames.held_bytes == 2500
+  expect frames.collect().freed.size == 30 and frames.held_bytes == 1000
+  expect chain.film.run_to_end(edit frames, done: [50, 50]) == [50, 50, 20]
+}
+
 test "the readers of a stage that has started nothing go by its end" {
   Chain { film, scan, denoise, .. } = Chain.new()
   var frames = Collector<Int>.new(film.graph)
@@ -322,6 +362,33 @@ test "a window that leaves gaps adds no step" {
   frames.end_film(scan, end)
   _ = run(edit frames, scan, 1000)
   expect run(edit frames, encode, 1000) == [0, 1, 2, 3]
+}
+
+test "the first step to cover the last frame is counted from 0, wherever a stage begins" {
+  (first, scanned, encoded): (Int, List<Int>, List<Int>) =
+    each((98, [96, 97, 98, 99], [98, 99]), (100, [], []))
+  is_advanced = each(false, true)
+  var graph = Graph.new()
+  scan = graph.add(Stage { name: "scan", work: :on_demand })
+  encode = graph.add(Stage {
+    name: "encode",
+    work: :every_step,
+    inputs: [Input { source: scan, pattern: nearby }],
+    first: if is_advanced { 0 } else { first },
+  })
+
+  var frames = Collector<Int>.new(graph)
+  if is_advanced { frames.advance(encode, first) }
+  frames.end_film(scan, 100)
+  expect run(edit frames, scan, 1000, frame_bytes) == scanned
+  for step in encoded {
+    expect frames.start(encode) == :started(step)
+    frames.finish(encode, step)
+  }
+
+  _ = frames.collect()
+  for stage in [scan, encode] { expect frames.holdup(stage) == :finished }
+  expect frames.held_bytes == 0
 }
 
 test "a reader of blocks gets the last frames that a retired stage made" {

@@ -1,6 +1,6 @@
 import framegc { Collector, Graph, Holding, Input, Pattern, Stage, StageId }
 
-import ./lab { Lab, run }
+import ./lab { Lab, collect_from, run }
 
 test "the stage with the most bytes is named, and not the one with the most frames" {
   var lab = Lab.new()
@@ -29,4 +29,20 @@ test "a shared frame counts once for each holder, and sole bytes break a tie" {
   _ = run(edit frames, scan, 5)
   summary = frames.holdings().map(holding => "{holding.name} {holding.bytes} {holding.sole_bytes}")
   expect summary == ["sparse 200 100", "once 200 0", "twice 200 0"]
+}
+
+test "a frame that awaits collection counts against no stage, and one of no bytes is still held" {
+  var graph = Graph.new()
+  scan = graph.add(Stage { name: "scan", work: :on_demand })
+  archive =
+    graph.add(Stage { name: "archive", work: :every_step, inputs: [Input { source: scan }] })
+  var frames = Collector<Int>.new(graph)
+  expect run(edit frames, scan, 2, bytes: 50) == [0, 1]
+  expect run(edit frames, scan, 1, bytes: 0) == [2]
+  frames.advance(archive, 2)
+  holding = Holding { stage: archive, name: "archive", frames: 1, bytes: 0, sole_bytes: 0 }
+  expect frames.held_bytes == 100 and frames.holdings() == [holding]
+
+  expect collect_from(edit frames, scan) == [0, 1]
+  expect frames.held_bytes == 0 and frames.top_holder() == holding
 }

@@ -75,6 +75,21 @@ test "two stages with one name have their own ids" {
   expect frames.collect().freed.map(each => each.number) == [0, 1, 2]
 }
 
+test "a collector goes by its graph as it was when the collector was made" {
+  var graph = Graph.new()
+  scan = graph.add(Stage { name: "scan", work: :on_demand })
+  var earlier = Collector<Int>.new(graph)
+  archive =
+    graph.add(Stage { name: "archive", work: :every_step, inputs: [Input { source: scan }] })
+  var later = Collector<Int>.new(graph)
+  expect earlier.start(scan) == :done and later.start(scan) == :started(0)
+  sim.allow_panics(1)
+  expect panics(() => {
+    var own = copy earlier
+    _ = own.start(archive)
+  })
+}
+
 // Each place where an id can be given.
 type Use =
   | input

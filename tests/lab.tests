@@ -28,19 +28,20 @@ pub fn Pipe.picture(end: Int = 10) -> Pipe { Pipe.new("scan", "archive", end) }
 
 pub fn Pipe.sound() -> Pipe { Pipe.new("sound", "mix") }
 
-// Scan is on demand, and archive reads it at each of ten steps.
+// Scan is on demand, and archive reads it at each step.
 pub data Reel { graph: Graph, scan: StageId, archive: StageId }
 
 pub fn Reel.new(
   scan_limit: Limit? = none,
   archive_limit: Limit? = none,
   pattern: Pattern = Pattern {},
+  end: Int = 10,
 ) -> Reel {
   var graph = Graph.new()
-  scan = graph.add(Stage { name: "scan", work: :on_demand, end: 10, limit: scan_limit })
+  scan = graph.add(Stage { name: "scan", work: :on_demand, end, limit: scan_limit })
   inputs: List<Input> = [Input { source: scan, pattern }]
   archive =
-    graph.add(Stage { name: "archive", work: :every_step, inputs, end: 10, limit: archive_limit })
+    graph.add(Stage { name: "archive", work: :every_step, inputs, end, limit: archive_limit })
   Reel { graph, scan, archive }
 }
 

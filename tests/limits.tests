@@ -1,5 +1,5 @@
 // How a stage's places are taken and released.
-import framegc { Collector, FrameId }
+import framegc { Collector, FrameId, endless }
 
 import ./lab { Reel, collect_from, named, run }
 
@@ -45,6 +45,18 @@ test "waiting and done come before full" {
   frames.end_at(archive, 0)
   expect frames.start(archive) == :done
   expect frames.holdup(archive) == :finished
+}
+
+test "a stage with no place isn't listed in a jam while it's waiting" {
+  Reel { graph, scan, archive } = Reel.new(scan_limit: 0, archive_limit: 0, end: endless)
+  var frames = Collector<Int>.new(graph)
+  expect frames.start(archive) == :waiting(FrameId { stage: scan, number: 0 })
+  expect frames.holdup(archive) == :jammed([named(scan, "scan")])
+
+  frames.set_limit(scan, 1)
+  expect run(edit frames, scan, 1, bytes: 50) == [0]
+  expect frames.start(archive) == :full
+  expect frames.holdup(archive) == :jammed([named(archive, "archive")])
 }
 
 test "a stage has no limit by default, and may have the largest Int" {

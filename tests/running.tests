@@ -1,4 +1,4 @@
-import framegc { Collector, FrameId, Graph, Stage, endless }
+import framegc { Collector, FrameId, Graph, Refusal, Stage, endless }
 import sim
 import tasks
 
@@ -70,6 +70,15 @@ test "a refusal says what was wrong" {
   var lab = Lab.new(), message = ""
   lab.frames.finish(lab.scan, 0) catch refusal { message = "{refusal}" }
   expect message == "that step isn't running"
+}
+
+test "each of the other refusals has its own words" {
+  expect "{Refusal.takes_back_progress}" == "a stage can't take back its progress"
+  expect "{Refusal.outside_pattern}" == "none of the stage's remaining steps may ask for that frame"
+  expect "{Refusal.not_ready}" == "that frame hasn't been delivered yet"
+  expect "{Refusal.too_many_bytes}"
+    == "the sizes of the frames would add up to more than an Int can hold"
+  expect "{Refusal.below_places_used}" == "the stage is using more places than that limit allows"
 }
 
 type Call = next_step | start | get | deliver | finish | advance | end_at
