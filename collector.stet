@@ -240,7 +240,7 @@ pub fn Collector.start(edit self, stage: StageId) -> Start {
   answer = @would_start(stage)
   :started(step) = answer else return answer
   passed_over = @needs.start(stage.index, step)
-  @suspects.add_input(@needs, stage.index, passed_over)
+  @suspects.add_input_by_search(@needs, stage.index, passed_over)
   proof watched_and_needed(old @suspects, old @needs)
   proof watch_is_kept(@suspects, @needs, old @suspects, old @needs)
   :started(step)
@@ -350,8 +350,8 @@ pub fn Collector.finish(edit self, stage: StageId, step: Number) fails Refusal {
 
   @check_id(stage)
   if not @needs.finish(stage.index, step) { fail :not_running }
-  @streams[stage.index].end_step(step)
-  @suspects.add_input(@needs, stage.index, Span.only(step))
+  @streams[stage.index].clear_canceled_mark(step)
+  @suspects.add_input_by_search(@needs, stage.index, Span.only(step))
   proof watch_is_kept(@suspects, @needs, old @suspects, old @needs)
 }
 
@@ -362,12 +362,15 @@ pub fn Collector.advance(edit self, stage: StageId, step: Number) fails Refusal 
   claim @has_stage(stage)
   claim if step < before.next { fails :takes_back_progress } else { succeeds }
   claim if fails { identical(self, old self) }
-  claim if succeeds { @progress(stage).has_range(before, step, before.end) }
+  claim if succeeds {
+    @progress(stage).changes_only_range(before, step, before.end)
+  }
+
   claim @needs.changes_only(old @needs, stage.index)
 
   @check_id(stage)
   given_up = @needs.advance(stage.index, step) else fail :takes_back_progress
-  @suspects.add_input(@needs, stage.index, given_up)
+  @suspects.add_input_by_search(@needs, stage.index, given_up)
   proof watch_is_kept(@suspects, @needs, old @suspects, old @needs)
 }
 
@@ -378,12 +381,15 @@ pub fn Collector.end_at(edit self, stage: StageId, end: Number) fails Refusal {
   claim @has_stage(stage)
   claim if end > before.end { fails :takes_back_progress } else { succeeds }
   claim if fails { identical(self, old self) }
-  claim if succeeds { @progress(stage).has_range(before, before.next, end) }
+  claim if succeeds {
+    @progress(stage).changes_only_range(before, before.next, end)
+  }
+
   claim @needs.changes_only(old @needs, stage.index)
 
   @check_id(stage)
   given_up = @needs.end_at(stage.index, end) else fail :takes_back_progress
-  @suspects.add_input(@needs, stage.index, given_up)
+  @suspects.add_input_by_search(@needs, stage.index, given_up)
   proof watch_is_kept(@suspects, @needs, old @suspects, old @needs)
 }
 
@@ -429,7 +435,7 @@ pub fn Collector.collect(edit self) -> Collection<T> {
     invariant @suspects.has_none_from(@streams.size - visits)
     invariant identical(@needs, old @needs)
     invariant hands_back(@needs, old @streams, @streams, collection.freed)
-    invariant reports(old @streams, @streams, collection.canceled)
+    invariant reports_each_mark(old @streams, @streams, collection.canceled)
     invariant @has_stages_of(collection)
     invariant spares_needed_streams(@needs, old @streams, @streams)
 
@@ -448,12 +454,12 @@ fn Collector.collect_stage(
   first: ProofOnly<List<Stream<T>>>,
 ) -> Size? {
   proved require hands_back(@needs, first, @streams, collection.freed)
-  proved require reports(first, @streams, collection.canceled)
+  proved require reports_each_mark(first, @streams, collection.canceled)
   claim identical(@needs, old @needs)
   claim @suspects.has_none_from(result else 0)
   claim if result is some(stage) { not (old @suspects).has_none_from(stage) }
   claim hands_back(@needs, first, @streams, collection.freed)
-  claim reports(first, @streams, collection.canceled)
+  claim reports_each_mark(first, @streams, collection.canceled)
   claim if (old self).has_stages_of(old collection) { @has_stages_of(collection) }
   claim spares_needed_streams(@needs, old @streams, @streams)
 

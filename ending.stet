@@ -71,7 +71,7 @@ spec fn Collector.changes_only_ends(self, before: Collector<T>) -> Bool {
     and @needs.has_graph_of(before.needs)
     and every stage, node in @needs.nodes {
       was = before.needs.nodes[stage].progress
-      node.progress.has_range(was, was.next, node.progress.end)
+      node.progress.changes_only_range(was, was.next, node.progress.end)
     }
 }
 
@@ -248,6 +248,6 @@ fn Collector.cut_short(edit self, stage: Size, end: Number) {
   claim @changes_only_ends(old self) and @needs.needs_no_more_than(old @needs)
 
   given_up = @needs.end_at(stage, end) else return
-  @suspects.add_all_input(@needs, stage, given_up)
+  @suspects.add_input_without_search(@needs, stage, given_up)
   proof watch_is_kept(@suspects, @needs, old @suspects, old @needs)
 }

@@ -47,7 +47,7 @@ pub spec fn Progress.has_finished(self, before: Progress, step: Int) -> Bool {
 }
 
 // Whether the unstarted steps are now these, and the started ones are as they were.
-pub spec fn Progress.has_range(self, before: Progress, next: Int, end: Int) -> Bool {
+pub spec fn Progress.changes_only_range(self, before: Progress, next: Int, end: Int) -> Bool {
   @next == next
     and @end == end
     and @after_started == before.after_started

@@ -73,7 +73,8 @@ internal fn Stream.store(edit self, number: Number, take held: Held<T>) {
 
 pub fn Stream.set_limit(edit self, limit: Limit?) { @limit = limit }
 
-pub fn Stream.end_step(edit self, step: Number) { @canceled.swap_remove(step) }
+// Forgets that a step was reported as canceled, once the step has ended.
+pub fn Stream.clear_canceled_mark(edit self, step: Number) { @canceled.swap_remove(step) }
 
 // Whether the next collection would free any of the frames.
 pub fn Stream.has_unneeded(self, needs: Needs, stage: Size) -> Bool {
@@ -134,7 +135,7 @@ internal fn Stream.free_unneeded(
   proved require held_bytes >= @bytes()
   claim never panics except ["deep recursion"]
   claim @has_freed(before, needs, stage, spans)
-  claim @accounts_for(before, stage, old freed, freed)
+  claim @accounts_for_freed(before, stage, old freed, freed)
   claim held_bytes - @bytes() == old held_bytes - before.bytes()
   claim identical(@canceled, before.canceled)
   claim every each in freed[old freed.size..] { needs.has_stage(each.stage) }
@@ -142,7 +143,7 @@ internal fn Stream.free_unneeded(
 
   for at, span in spans {
     invariant @has_freed(before, needs, stage, spans[..at])
-    invariant @accounts_for(before, stage, old freed, freed)
+    invariant @accounts_for_freed(before, stage, old freed, freed)
     invariant held_bytes - @bytes() == old held_bytes - before.bytes()
 
     spec earlier = self
@@ -151,7 +152,7 @@ internal fn Stream.free_unneeded(
       decreases span.end - from
       invariant span.start <= from and (from == span.start or from <= span.end)
       invariant @has_freed(earlier, needs, stage, [Span { start: span.start, end: from }])
-      invariant @accounts_for(before, stage, old freed, freed)
+      invariant @accounts_for_freed(before, stage, old freed, freed)
       invariant held_bytes - @bytes() == old held_bytes - before.bytes()
 
       from = number + 1
@@ -184,7 +185,7 @@ pub spec fn Stream.has_freed(
 }
 
 // Whether the list has gained each frame that has gone, once, and nothing else.
-pub spec fn Stream.accounts_for(
+pub spec fn Stream.accounts_for_freed(
   self,
   before: Stream<T>,
   stage: Int,
@@ -220,7 +221,7 @@ internal fn Stream.cancel_unneeded(
   require stage < needs.nodes.size
   proved require needs.nodes[stage].work is :on_demand
   claim @has_canceled(before, needs, stage, spans)
-  claim @reports(before, stage, old canceled, canceled)
+  claim @accounts_for_canceled(before, stage, old canceled, canceled)
   claim identical(@frames, before.frames)
   claim if every job in old canceled { needs.has_stage(job.stage) } {
     every job in canceled { needs.has_stage(job.stage) }
@@ -229,7 +230,7 @@ internal fn Stream.cancel_unneeded(
   progress = needs.nodes[stage].progress
   for at, span in spans {
     invariant @has_canceled(before, needs, stage, spans[..at])
-    invariant @reports(before, stage, old canceled, canceled)
+    invariant @accounts_for_canceled(before, stage, old canceled, canceled)
 
     spec earlier = self
     var step = progress.next_running(span.start)
@@ -239,7 +240,7 @@ internal fn Stream.cancel_unneeded(
       invariant @has_canceled(earlier, needs, stage, [
         Span { start: span.start, end: min(step, span.end) },
       ])
-      invariant @reports(before, stage, old canceled, canceled)
+      invariant @accounts_for_canceled(before, stage, old canceled, canceled)
 
       if needs.next_needed_frame(stage, step) != step and @canceled.add(step) {
         canceled.push(FrameId { stage: needs.nodes[stage].id, number: step })
@@ -265,7 +266,7 @@ spec fn Stream.has_canceled(
 }
 
 // Whether the list has gained each step that has been marked, once, and nothing else.
-spec fn Stream.reports(
+spec fn Stream.accounts_for_canceled(
   self,
   before: Stream<T>,
   stage: Int,

@@ -64,8 +64,9 @@ pub fn Suspects.add(edit self, source: Size, frames: Span) {
   push_or_merge(edit spans, frames)
 }
 
-// Adds the input of some steps, any of which may have stopped being live.
-pub fn Suspects.add_input(edit self, needs: Needs, stage: Size, steps: Span) {
+// Adds the input of some steps, any of which may have stopped being live. It searches for the
+// stage's other live steps and leaves out what they cover, which saves the collection that work.
+pub fn Suspects.add_input_by_search(edit self, needs: Needs, stage: Size, steps: Span) {
   require stage < needs.nodes.size, @spans.size == needs.nodes.size
   claim @has_all(old self)
   claim every step in steps.start..steps.end { @has_input(needs, stage, step) }
@@ -84,8 +85,8 @@ pub fn Suspects.add_input(edit self, needs: Needs, stage: Size, steps: Span) {
   }
 }
 
-// Adds the input of some steps, with no search for the frames that they share with other steps.
-pub fn Suspects.add_all_input(edit self, needs: Needs, stage: Size, steps: Span) {
+// Adds all the input of some steps, including the frames that they share with other steps.
+pub fn Suspects.add_input_without_search(edit self, needs: Needs, stage: Size, steps: Span) {
   require stage < needs.nodes.size, @spans.size == needs.nodes.size
   claim @has_all(old self)
   claim every step in steps.start..steps.end { @has_input(needs, stage, step) }
@@ -107,7 +108,7 @@ pub fn Suspects.pass_upstream(edit self, needs: Needs, stage: Size, spans: [Span
   claim if (old self).has_none_from(stage) { @has_none_from(stage) }
 
   for span in spans {
-    @add_input(needs, stage, needs.nodes[stage].progress.unstarted_in(span))
+    @add_input_by_search(needs, stage, needs.nodes[stage].progress.unstarted_in(span))
   }
 }
 

@@ -42,7 +42,7 @@ proof fn hands_back_more<T: Owned>(
   require hands_back(needs, first, before, listed), stage < before.size, after.size == before.size
   require every other, stream in after { other == stage or identical(stream, before[other]) }
   require after[stage].has_freed(before[stage], needs, stage, spans)
-  require after[stage].accounts_for(before[stage], stage, listed, freed)
+  require after[stage].accounts_for_freed(before[stage], stage, listed, freed)
   claim hands_back(needs, first, after, freed)
 }
 
@@ -58,7 +58,11 @@ spec fn spares_needed_streams<T: Owned>(
 }
 
 // Whether `canceled` lists each step that has been marked as canceled, once, and no mark is lost.
-spec fn reports<T: Owned>(first: [Stream<T>], streams: [Stream<T>], canceled: [FrameId]) -> Bool {
+spec fn reports_each_mark<T: Owned>(
+  first: [Stream<T>],
+  streams: [Stream<T>],
+  canceled: [FrameId],
+) -> Bool {
   streams.size == first.size and every stage: Size {
     every step: Number {
       times_canceled(canceled, stage, step)
