@@ -81,6 +81,8 @@ internal fn Pattern.first_step_reaching(self, frame: Number) -> Number {
 internal fn Pattern.runs_out_at(self, end: Number) -> Number {
   claim every step in 0..endless { (step >= result) == @has_run_out(step, end) }
 
+  // This is the first step whose own frame is at or past the end. `first_step_reaching` goes by a
+  // window's last frame, which is the step's own once there are none after it.
   past = Pattern { ..self, after: 0 }.first_step_reaching(end)
   if @leaves_gaps() or end == 0 or past == endless { return past }
 

@@ -1,35 +1,71 @@
-// Why one pass down the graph finds where each stage runs out.
+// Why one pass down the graph finds each stop, and why cutting each stage there loses nothing.
 part of collector
 
-// Whether a stage's entry in `ends` is the one end that its readers go by, and comes just where the
-// stage runs out or has no more frames.
-spec fn is_exact(needs: Needs, ends: [Number?], first: Size, end: Number, stage: Size) -> Bool {
-  require stage < ends.size, ends.size == needs.nodes.size
-
-  progress = needs.nodes[stage].progress
-  found = ends[stage] else return true
-  readers_go_by(needs, first, end, stage, found)
-    and (every stop: Number {
-      stop == found or not readers_go_by(needs, first, end, stage, stop)
-    })
-    and every step in 0..max(progress.end, progress.after_started) {
-      stage == first or (step >= found) == has_run_out(needs, first, end, stage, step)
-    }
+proof fn has_one_stop(ending: Ending, stage: Size, found: Number?) {
+  require ending.stops_at(stage, found)
+  claim every stop: Number { ending.stops_at(stage, stop) == (found == stop) }
 }
 
-proof fn carries_exactly(needs: Needs, ends: [Number?], first: Size, end: Number, count: Size) {
-  decreases count
-  require ends.size == needs.nodes.size, count <= ends.size, first < ends.size, ends[first] == end
-  require every stage in 0..ends.size { stage == first or is_carried(needs, ends, first, stage) }
-  claim every stage in 0..count { is_exact(needs, ends, first, end, stage) }
+// Once the stops of a stage's sources have been found, they say where that stage runs out.
+proof fn runs_out_with_inputs(ending: Ending, stops: [Number?], stage: Size) {
+  require stops.size == ending.before.nodes.size, stage < stops.size
+  require every source in 0..stage { ending.stops_at(source, stops[source]) }
 
-  if count == 0 { return }
-  last = count - 1
-  carries_exactly(needs, ends, first, end, last)
-  if end_reaches(needs, first, last) {
-    prove every step in 0..endless {
-      has_run_out(needs, first, end, last, step)
-        == not any input in needs.nodes[last].inputs { lasts(input, ends, step) }
+  spec inputs = ending.before.nodes[stage].inputs
+
+  claim every input in inputs {
+    ending.counts(input) == (input.pattern.stride != 0 and stops[input.source.index] is not none)
+  }
+
+  claim every step in 0..endless {
+    ending.has_run_out(stage, step)
+      == (ending.reaches(stage) and not any input in inputs { lasts(input, stops, step) })
+  }
+
+  prove every source in 0..stage {
+    every stop: Number { ending.stops_at(source, stop) == (stops[source] == stop) }
+  } by {
+    has_one_stop(ending, source, stops[source])
+  }
+}
+
+// An input doesn't run out at a step whose own frame comes before its source's stop.
+proof fn is_read_to_stop(ending: Ending, source: Size, stop: Number, after: Needs) {
+  require ending.gives_up_what_ran_out(after), ending.stops_at(source, stop)
+  claim ending.keeps_steps_reading(source, stop, after)
+}
+
+// Where windows leave no gaps, the first step to cover a frame before the stop hasn't run out.
+proof fn last_frames_are_kept(ending: Ending, after: Needs) {
+  require ending.gives_up_what_ran_out(after)
+  claim ending.keeps_last_frames(after)
+}
+
+// A stage's stop comes after each frame of the film that it has started.
+proof fn work_is_kept<T: Owned>(
+  ending: Ending,
+  collector: Collector<T>,
+  stops: [Number?],
+  after: Needs,
+) {
+  require identical(ending.before, collector.needs), stops.size == after.nodes.size
+  require ending.gives_up_what_ran_out(after)
+  require every stage, entry in stops { ending.stops_at(stage, entry) }
+  claim ending.keeps_work(collector, after)
+
+  prove every source, entry in stops {
+    if entry is some(stop) { ending.keeps_steps_reading(source, stop, after) }
+  } by {
+    if entry is some(stop) { is_read_to_stop(ending, source, stop, after) }
+  }
+
+  prove every source, entry in stops {
+    every frame in 0..endless {
+      if ending.reaches(source)
+          and collector.has_or_is_making(source, frame)
+          and not ending.has_run_out(source, frame) {
+        entry is some(stop) and frame < stop
+      }
     }
   }
 }
