@@ -1,5 +1,5 @@
 // Holds a pipeline's frames, and tells its stages which steps to do.
-part collecting, ending, holdings, holdup, limits
+part collecting, ending, holdings, holdup, limits, states
 part proofs/collecting, proofs/ending, proofs/holdings, proofs/jams
 
 import sorted { Entry }
@@ -10,12 +10,6 @@ import ./pattern { Number, Span, endless }
 import ./progress { Progress }
 import ./stream { FrameId, Freed, Held, Stream, times_canceled, times_freed }
 import ./suspects { Suspects, watch_is_kept, watched_and_needed }
-
-pub type Start =
-  | started(Number)
-  | waiting(FrameId)  // The next step may ask for this frame, which hasn't been delivered yet.
-  | full              // The next step has its input, but the stage's limit leaves no place for it.
-  | done              // The stage will never start another step, though some may still be running.
 
 // A call that's refused changes nothing.
 pub type Refusal =
@@ -189,17 +183,6 @@ pub fn Collector.new(graph: Graph) -> Collector<T> {
   Collector { needs: Needs.new(graph), streams, suspects, spans: [], held_bytes: 0 }
 }
 
-// Returns the step that `start` would try, or none if the stage has none left that's wanted.
-pub fn Collector.next_step(self, stage: StageId) -> Number? {
-  claim @has_stage(stage)
-  claim if result is some(first) { @needs.is_wanted(stage.index, first) }
-  claim every earlier in 0..(result else endless) { not @needs.is_wanted(stage.index, earlier) }
-
-  @check_id(stage)
-  step = @needs.next_wanted_step(stage.index, 0)
-  if step < endless { step } else { none }
-}
-
 // Starts the stage's next wanted step, if all of its input that will ever exist is here and the
 // stage has a place left. The step keeps that input until `deliver` or `finish` ends it, and other
 // steps may start in the meantime.
@@ -231,22 +214,6 @@ pub fn Collector.start(edit self, stage: StageId) -> Start {
   @suspects.add_input_by_search(@needs, stage.index, passed_over)
   proof watched_and_needed(old @suspects, old @needs)
   proof watch_is_kept(@suspects, @needs, old @suspects, old @needs)
-  :started(step)
-}
-
-// Returns what `start` would answer now.
-fn Collector.would_start(self, stage: StageId) -> Start {
-  claim (result is :started(_)) == @can_start(stage.index)
-  claim (result is :full) == @is_full(stage.index)
-  claim (result is :done) == @needs.is_done(stage.index)
-
-  @check_id(stage)
-  step = @next_step(stage) else return :done
-  if @needs.missing_input(stage.index, step) is some((source, number)) {
-    return :waiting(FrameId { stage: source, number })
-  }
-
-  if @limit(stage) is some(limit) and @places_used(stage) >= limit { return :full }
   :started(step)
 }
 

@@ -14,9 +14,7 @@ pub type Holdup =
 
 spec fn Collector.depends_on(self, stage: Size, other: Size) -> Bool {
   if @is_full(stage) {
-    any number in 0..endless {
-      @holds(stage, number) and @needs.may_ask(other, stage, number)
-    }
+    @streams[stage].is_held_by(@needs, stage, other)
   } else {
     any step in 0..endless {
       @needs.wants_first(stage, step) and @needs.awaits(stage, step, other)
@@ -40,16 +38,8 @@ spec fn Collector.involves(self, first: Size, stage: Size) -> Bool {
   }
 }
 
-spec fn Collector.has_running(self, stage: Size) -> Bool {
-  stage < @streams.size and any step: Number { @needs.nodes[stage].progress.is_running(step) }
-}
-
-spec fn Collector.has_work(self, stage: Size) -> Bool { @has_running(stage) or @can_start(stage) }
-
 spec fn Collector.has_unneeded(self, stage: Size) -> Bool {
-  any number in 0..endless {
-    @holds(stage, number) and not @needs.is_needed(stage, number)
-  }
+  stage < @streams.size and not @streams[stage].is_all_needed(@needs, stage)
 }
 
 // Whether nothing anywhere can start, end or be freed.
@@ -133,20 +123,6 @@ pub fn Collector.holdup(self, stage: StageId) -> Holdup {
   prove if busy.is_empty() { @is_stuck(is_involved) and is_involved[first] }
   prove if busy.is_empty() { not full.is_empty() } by { has_full_member(self, is_involved, first) }
   if busy.is_empty() { :jammed(full) } else { :busy(busy) }
-}
-
-fn Collector.is_busy(self, stage: Size) -> Bool {
-  require stage < @needs.nodes.size
-  claim result == @has_work(stage)
-
-  node = @needs.nodes[stage]
-
-  // A map that isn't empty has its first key, which saves the prover a long search.
-  prove if node.progress.running.entries().first() is some(entry) {
-    node.progress.is_running(entry.key)
-  }
-
-  not node.progress.running.is_empty() or @would_start(node.id) is :started(_)
 }
 
 // Says for each stage whether it's involved in holding `first` up. Dependencies run both upstream

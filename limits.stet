@@ -7,18 +7,6 @@ spec fn Collector.places(self, stage: Size) -> Int {
   @streams[stage].places(@needs.nodes[stage])
 }
 
-spec fn Collector.has_place(self, stage: Size) -> Bool {
-  stage < @streams.size and not (@streams[stage].limit is some(limit) and @places(stage) >= limit)
-}
-
-internal spec fn Collector.can_start(self, stage: Size) -> Bool {
-  @needs.is_ready(stage) and @has_place(stage)
-}
-
-spec fn Collector.is_full(self, stage: Size) -> Bool {
-  @needs.is_ready(stage) and not @has_place(stage)
-}
-
 // Returns how many places the stage may use, or none if it has no limit.
 pub fn Collector.limit(self, stage: StageId) -> Limit? {
   claim @has_stage(stage) and result == @streams[stage.index].limit
