@@ -31,10 +31,10 @@ spec fn Collector.is_closed(self, group: [Bool]) -> Bool {
   }
 }
 
-// Whether a stage is in the smallest closed group that has `first`.
-spec fn Collector.involves(self, first: Size, stage: Size) -> Bool {
-  first < @streams.size and stage < @streams.size and every group: List<Bool> {
-    if @is_closed(group) and group[first] { group[stage] }
+// Whether a stage is in the smallest closed group that has `asked`.
+spec fn Collector.involves(self, asked: Size, stage: Size) -> Bool {
+  asked < @streams.size and stage < @streams.size and every group: List<Bool> {
+    if @is_closed(group) and group[asked] { group[stage] }
   }
 }
 
@@ -63,13 +63,13 @@ spec fn Collector.is_as_declared(self, stages: [NamedStage]) -> Bool {
 
 // Says what holds a stage up. It takes time for each frame of the full stages that are involved.
 pub fn Collector.holdup(self, stage: StageId) -> Holdup {
-  spec first = stage.index
-  spec is_finished = @needs.is_done(first) and not @has_running(first)
+  spec asked = stage.index
+  spec is_finished = @needs.is_done(asked) and not @has_running(asked)
   spec should_collect = any other: Size {
-    @involves(first, other) and @is_full(other) and @has_unneeded(other)
+    @involves(asked, other) and @is_full(other) and @has_unneeded(other)
   }
 
-  spec is_moving = any other: Size { @involves(first, other) and @has_work(other) }
+  spec is_moving = any other: Size { @involves(asked, other) and @has_work(other) }
 
   claim @has_stage(stage)
   claim match result {
@@ -79,16 +79,16 @@ pub fn Collector.holdup(self, stage: StageId) -> Holdup {
     :jammed(_) => not is_finished and not should_collect and not is_moving
   }
 
-  claim if result is :jammed(stages) { @is_jammed(first) and not stages.is_empty() }
+  claim if result is :jammed(stages) { @is_jammed(asked) and not stages.is_empty() }
   claim if result is :busy(stages) {
     @is_as_declared(stages) and every other: Size {
-      lists(stages, other) == (@involves(first, other) and @has_work(other))
+      lists(stages, other) == (@involves(asked, other) and @has_work(other))
     }
   }
 
   claim if result is :jammed(stages) {
     @is_as_declared(stages) and every other: Size {
-      lists(stages, other) == (@involves(first, other) and @is_full(other))
+      lists(stages, other) == (@involves(asked, other) and @is_full(other))
     }
   }
 
@@ -120,29 +120,29 @@ pub fn Collector.holdup(self, stage: StageId) -> Holdup {
     }
   }
 
-  prove if busy.is_empty() { @is_stuck(is_involved) and is_involved[first] }
-  prove if busy.is_empty() { not full.is_empty() } by { has_full_member(self, is_involved, first) }
+  prove if busy.is_empty() { @is_stuck(is_involved) and is_involved[asked] }
+  prove if busy.is_empty() { not full.is_empty() } by { has_full_member(self, is_involved, asked) }
   if busy.is_empty() { :jammed(full) } else { :busy(busy) }
 }
 
-// Says for each stage whether it's involved in holding `first` up. Dependencies run both upstream
+// Says for each stage whether it's involved in holding `asked` up. Dependencies run both upstream
 // and downstream, so they have loops though the graph has none. Each stage is visited once.
-fn Collector.find_involved(self, first: Size) -> List<Bool> {
-  require first < @needs.nodes.size
+fn Collector.find_involved(self, asked: Size) -> List<Bool> {
+  require asked < @needs.nodes.size
   claim result.size == @needs.nodes.size
-  claim @is_closed(result) and result[first]
-  claim every stage, is_found in result { is_found == @involves(first, stage) }
+  claim @is_closed(result) and result[asked]
+  claim every stage, is_found in result { is_found == @involves(asked, stage) }
 
   var is_involved = List.filled(@needs.nodes.size, false)
-  var unvisited: List<Size> = [first]
+  var unvisited: List<Size> = [asked]
   while unvisited.pop() is some(stage) {
     decreases (is_involved.count(is_found => not is_found), unvisited.size)
     invariant is_involved.size == @needs.nodes.size
     invariant every each in unvisited { each < @needs.nodes.size }
-    invariant is_involved[first] or unvisited.has(first)
-    invariant every each in unvisited { @involves(first, each) }
+    invariant is_involved[asked] or unvisited.has(asked)
+    invariant every each in unvisited { @involves(asked, each) }
     invariant every each, is_found in is_involved {
-      if is_found { @involves(first, each) }
+      if is_found { @involves(asked, each) }
     }
 
     invariant every each, is_found in is_involved {

@@ -33,9 +33,9 @@ internal spec fn Collector.has_only_worked(self, before: Collector<T>) -> Bool {
     }
 }
 
-internal proof fn stays_jammed<T: Owned>(before: Collector<T>, after: Collector<T>, first: Size) {
-  require before.is_jammed(first), after.has_only_worked(before)
-  claim after.is_jammed(first)
+internal proof fn stays_jammed<T: Owned>(before: Collector<T>, after: Collector<T>, asked: Size) {
+  require before.is_jammed(asked), after.has_only_worked(before)
+  claim after.is_jammed(asked)
 
   prove every group: List<Bool> {
     if before.is_stuck(group) { after.is_stuck(group) }
