@@ -72,7 +72,15 @@ pub type Collector<T: Owned> {
   }
 
   // A frame that some stage could ask for stays in memory, just as it was delivered.
-  claim every pub method { @keeps_needed(old self) }
+  claim every pub method {
+    @streams.size == (old @streams).size and every stage, stream in old @streams {
+      every number: Number {
+        if stream.frames.has(number) and (old @needs).is_needed(stage, number) {
+          identical(@streams[stage].frames.get(number), stream.frames.get(number))
+        }
+      }
+    }
+  }
   claim every pub method except [deliver, collect] {
     every stage, stream in @streams { identical(stream.frames, (old @streams)[stage].frames) }
   }
@@ -117,18 +125,6 @@ internal spec fn Collector.is_needed(self, source: StageId, number: Number) -> B
 
 internal spec fn Collector.holds_frame(self, stage: Int, number: Number, frame: T) -> Bool {
   0 <= stage < @streams.size and @streams[stage].holds_frame(number, frame)
-}
-
-// Whether each frame that was in memory is still there and unchanged, if any stage could ask for
-// it.
-spec fn Collector.keeps_needed(self, before: Collector<T>) -> Bool {
-  @streams.size == before.streams.size and every stage, stream in before.streams {
-    every number: Number {
-      if stream.frames.has(number) and before.needs.is_needed(stage, number) {
-        identical(@streams[stage].frames.get(number), stream.frames.get(number))
-      }
-    }
-  }
 }
 
 pub fn Collector.new(graph: Graph) -> Collector<T> {
