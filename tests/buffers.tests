@@ -1,7 +1,7 @@
 // Frames that can't be copied, and that their owner has to get back.
 import framegc { Collector, FrameId }
 
-import ./lab { Pipe }
+import ./lab { Buffer, Reel }
 
 port Recycler {
   recycle(number: Int)
@@ -16,13 +16,13 @@ Bin is Recycler {
 unique type Recycled { number: Int } cleanup Recycler.recycle(number)
 
 test "a refused delivery cleans nothing up" with Recycler = Bin {} {
-  picture = Pipe.picture()
-  var frames = Collector<Recycled>.new(picture.graph)
-  expect frames.start(picture.source) == :started(0)
-  frames.deliver(picture.source, 0, Recycled { number: 3 }, 50).or_fail()
-  delivery = frames.deliver(picture.source, 0, Recycled { number: 4 }, 50)
+  reel = Reel.new()
+  var frames = Collector<Recycled>.new(reel.graph)
+  expect frames.start(reel.scan) == :started(0)
+  frames.deliver(reel.scan, 0, Recycled { number: 3 }, 50).or_fail()
+  delivery = frames.deliver(reel.scan, 0, Recycled { number: 4 }, 50)
   expect delivery is :refused(:not_running, buffer) and buffer.number == 4
-  expect frames.get(picture.sink, picture.source, 0)?.number == 3 and frames.held_bytes == 50
+  expect frames.get(reel.archive, reel.scan, 0)?.number == 3 and frames.held_bytes == 50
   expect Recycler.numbers == []
 
   // A caller that doesn't want the buffer back drops it, once.
@@ -30,22 +30,20 @@ test "a refused delivery cleans nothing up" with Recycler = Bin {} {
   expect Recycler.numbers == [4]
 }
 
-unique type Buffer { number: Int }
-
 test "a buffer that arrives after its canceled step was finished comes back" {
-  picture = Pipe.picture()
-  var frames = Collector<Buffer>.new(picture.graph)
-  expect frames.start(picture.source) == :started(0)
-  frames.advance(picture.sink, 1)
-  expect frames.collect().canceled == [FrameId { stage: picture.source, number: 0 }]
-  frames.finish(picture.source, 0)
-  delivery = frames.deliver(picture.source, 0, Buffer { number: 9 }, 50)
+  reel = Reel.new()
+  var frames = Collector<Buffer>.new(reel.graph)
+  expect frames.start(reel.scan) == :started(0)
+  frames.advance(reel.archive, 1)
+  expect frames.collect().canceled == [FrameId { stage: reel.scan, number: 0 }]
+  frames.finish(reel.scan, 0)
+  delivery = frames.deliver(reel.scan, 0, Buffer { number: 9 }, 50)
   expect delivery is :refused(:not_running, buffer) and buffer.number == 9
   expect frames.held_bytes == 0 and frames.collect().freed.is_empty()
 }
 
 test "a buffer that's refused for its size can be delivered once there's room" {
-  Pipe { graph, source: scan, sink: archive } = Pipe.picture(end: 200)
+  Reel { graph, scan, archive } = Reel.new(end: 200)
   var frames = Collector<Buffer>.new(graph)
   huge = 1 << 56
   for step in 0..128 { expect frames.start(scan) == :started(step) }
@@ -67,7 +65,7 @@ test "a buffer that's refused for its size can be delivered once there's room" {
 }
 
 test "a pool of eight lasts a reel in which every hundredth frame is skipped" {
-  Pipe { graph, source: scan, sink: archive } = Pipe.picture(end: 2400)
+  Reel { graph, scan, archive } = Reel.new(end: 2400)
   var frames = Collector<Buffer>.new(graph), refusals = 0
   var pool = List.filled_by(8, number => Buffer { number })
   for step in 0..2400 {

@@ -1,10 +1,10 @@
 import framegc { Collector, FrameId, Graph, Stage }
 
-import ./lab { Lab, collect_from, run }
+import ./lab { Lab, collect_from, deliver_steps }
 
 test "a canceled step is reported once, and keeps its input until it ends" {
   var lab = Lab.new()
-  _ = run(edit lab.frames, lab.scan, 2)
+  _ = deliver_steps(edit lab.frames, lab.scan, 2)
   expect lab.frames.start(lab.denoise) == :started(0)
   lab.frames.advance(lab.thumbnails, 1)
   collection = lab.frames.collect()
@@ -36,6 +36,6 @@ test "a stage that does every step is never canceled, even with no readers" {
   scan = graph.add(Stage { name: "scan", work: :every_step })
   var frames = Collector<Int>.new(graph)
   expect frames.start(scan) == :started(0)
-  _ = run(edit frames, scan, 1)
+  _ = deliver_steps(edit frames, scan, 1)
   expect frames.collect().canceled.is_empty()
 }

@@ -1,7 +1,7 @@
 // Whole pipelines whose film is ended in one call.
 import framegc { Collector, Graph, Input, Limit, Pattern, Stage, StageId, Work, endless }
 
-import ./lab { collect_from, named, run }
+import ./lab { collect_from, named, deliver_steps }
 
 const frame_bytes = 50
 const nearby = Pattern { before: 2, after: 2 }
@@ -249,8 +249,8 @@ fn Chain.new(
 // Returns a collector in which scan has delivered 50 frames, and denoise the first `count`.
 fn Chain.denoised(self, count: Int) -> Collector<Int> {
   var frames = Collector<Int>.new(@film.graph)
-  expect run(edit frames, @scan, 50, frame_bytes).size == 50
-  expect run(edit frames, @denoise, count, frame_bytes).size == count
+  expect deliver_steps(edit frames, @scan, 50, frame_bytes).size == 50
+  expect deliver_steps(edit frames, @denoise, count, frame_bytes).size == count
   frames
 }
 
@@ -288,7 +288,7 @@ test "a retired stage's running steps are read too, but not those that it gave u
 test "a retired stage's steps are read even if they ended with no frame" {
   Chain { film, scan, denoise, encode } = Chain.new()
   var frames = Collector<Int>.new(film.graph)
-  expect run(edit frames, scan, 10, frame_bytes).size == 10
+  expect deliver_steps(edit frames, scan, 10, frame_bytes).size == 10
   for step in 0..10 {
     expect frames.start(denoise) == :started(step)
     frames.finish(denoise, step)
@@ -360,8 +360,8 @@ test "a window that leaves gaps adds no step" {
   encode = film.add("encode", :every_step, [Input { source: scan, pattern }])
   var frames = Collector<Int>.new(film.graph)
   frames.end_film(scan, end)
-  _ = run(edit frames, scan, 1000)
-  expect run(edit frames, encode, 1000) == [0, 1, 2, 3]
+  _ = deliver_steps(edit frames, scan, 1000)
+  expect deliver_steps(edit frames, encode, 1000) == [0, 1, 2, 3]
 }
 
 test "the first step to cover the last frame is counted from 0, wherever a stage begins" {
@@ -380,7 +380,7 @@ test "the first step to cover the last frame is counted from 0, wherever a stage
   var frames = Collector<Int>.new(graph)
   if is_advanced { frames.advance(encode, first) }
   frames.end_film(scan, 100)
-  expect run(edit frames, scan, 1000, frame_bytes) == scanned
+  expect deliver_steps(edit frames, scan, 1000, frame_bytes) == scanned
   for step in encoded {
     expect frames.start(encode) == :started(step)
     frames.finish(encode, step)
@@ -420,7 +420,7 @@ test "a reader of one fixed frame hides a jam until it has an end" {
   archive = film.add("archive", :every_step, [Input { source: scan, pattern: nearby }])
   still = film.add("still", :every_step, [reads(scan, stride: 0)])
   var frames = Collector<Int>.new(film.graph)
-  expect run(edit frames, scan, 4, frame_bytes) == [0, 1, 2, 3]
+  expect deliver_steps(edit frames, scan, 4, frame_bytes) == [0, 1, 2, 3]
   for step in 0..2 {
     expect frames.start(archive) == :started(step)
     frames.finish(archive, step)

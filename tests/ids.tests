@@ -4,72 +4,78 @@ import random { Rng }
 import sim
 import tasks
 
-import ./lab { Pipe, run }
+import ./lab { Reel, deliver_steps }
 
 fn panics(action: concurrent fn()) -> Bool {
   tasks.isolated(action) catch report { return report.reason is :panic }
   false
 }
 
-fn scanned(picture: Pipe, count: Int) -> Collector<Int> {
+// Its stages are at the same positions as the picture's, with other names.
+fn sound_reel() -> Reel { Reel.new(names: ("sound", "mix")) }
+
+fn scanned(picture: Reel, count: Int) -> Collector<Int> {
   var frames = Collector<Int>.new(picture.graph)
-  _ = run(edit frames, picture.source, count, bytes: 50) catch refusal { panic("{refusal}") }
+  _ = deliver_steps(edit frames, picture.scan, count, bytes: 50) catch refusal {
+    panic("{refusal}")
+  }
+
   frames
 }
 
 test "the picture's collector panics on the sound's ids" {
-  picture = Pipe.picture()
-  sound = Pipe.sound()
+  picture = Reel.new()
+  sound = sound_reel()
   frames = scanned(picture, 10)
   sim.allow_panics(4)
   expect panics(() => {
     var own = copy frames
-    own.advance(sound.sink, 5) catch _ {}
+    own.advance(sound.archive, 5) catch _ {}
   })
 
   expect panics(() => {
     var own = copy frames
-    _ = own.start(sound.source)
+    _ = own.start(sound.scan)
   })
 
   for number in [0, -1] {
     expect panics(() => {
-      _ = frames.get(picture.sink, sound.source, number) catch _ { return }
+      _ = frames.get(picture.archive, sound.scan, number) catch _ { return }
     })
   }
 
-  expect picture.sink != sound.sink
+  expect picture.archive != sound.archive
 }
 
 test "a stage can't be added with an input from another graph" {
-  inputs: List<Input> = [Input { source: Pipe.sound().source }]
+  inputs: List<Input> = [Input { source: sound_reel().scan }]
   sim.allow_panics(1)
   expect panics(() => {
-    var graph = Pipe.picture().graph
+    var graph = Reel.new().graph
     _ = graph.add(Stage { name: "thumbnails", work: :every_step, inputs })
   })
 }
 
 test "graphs that are declared alike share their ids" {
-  first = Pipe.picture()
-  second = Pipe.picture()
-  var frames = scanned(Pipe { ..first, graph: second.graph }, 10)
-  frames.advance(first.sink, 5)
+  first = Reel.new()
+  second = Reel.new()
+  var frames = scanned(Reel { ..first, graph: second.graph }, 10)
+  frames.advance(first.archive, 5)
   freed = frames.collect().freed
   expect freed.map(each => each.number) == [0, 1, 2, 3, 4]
   for each in freed {
-    expect each.stage == first.source and each.stage == second.source
+    expect each.stage == first.scan and each.stage == second.scan
     expect frames.next_step(each.stage) is none
   }
 }
 
 test "two stages with one name have their own ids" {
-  var picture = Pipe.picture()
-  inputs: List<Input> = [Input { source: picture.source }]
+  var picture = Reel.new()
+  inputs: List<Input> = [Input { source: picture.scan }]
   twin = picture.graph.add(Stage { name: "archive", work: :every_step, inputs, end: 10 })
-  expect twin != picture.sink
+  expect twin != picture.archive
   var frames = scanned(picture, 5)
-  frames.advance(picture.sink, 5)
+  frames.advance(picture.archive, 5)
   expect frames.collect().freed.is_empty()
   frames.advance(twin, 3)
   expect frames.collect().freed.map(each => each.number) == [0, 1, 2]

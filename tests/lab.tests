@@ -14,39 +14,28 @@ pub fn Lab.new() -> Lab {
   Lab { frames: Collector.new(graph), scan, denoise, thumbnails }
 }
 
-// A stage on demand, and another that reads each of its frames in turn.
-pub data Pipe { graph: Graph, source: StageId, sink: StageId }
-
-pub fn Pipe.new(source_name: Str, sink_name: Str, end: Int = 10) -> Pipe {
-  var graph = Graph.new()
-  source = graph.add(Stage { name: source_name, work: :on_demand, end })
-  sink = graph.add(Stage { name: sink_name, work: :every_step, inputs: [Input { source }], end })
-  Pipe { graph, source, sink }
-}
-
-pub fn Pipe.picture(end: Int = 10) -> Pipe { Pipe.new("scan", "archive", end) }
-
-pub fn Pipe.sound() -> Pipe { Pipe.new("sound", "mix") }
-
 // Scan is on demand, and archive reads it at each step.
 pub data Reel { graph: Graph, scan: StageId, archive: StageId }
 
 pub fn Reel.new(
+  end: Int = 10,
   scan_limit: Limit? = none,
   archive_limit: Limit? = none,
   pattern: Pattern = Pattern {},
-  end: Int = 10,
+  names: (Str, Str) = ("scan", "archive"),
 ) -> Reel {
   var graph = Graph.new()
-  scan = graph.add(Stage { name: "scan", work: :on_demand, end, limit: scan_limit })
+  scan = graph.add(Stage { name: names.0, work: :on_demand, end, limit: scan_limit })
   inputs: List<Input> = [Input { source: scan, pattern }]
-  archive =
-    graph.add(Stage { name: "archive", work: :every_step, inputs, end, limit: archive_limit })
+  archive = graph.add(Stage { name: names.1, work: :every_step, inputs, end, limit: archive_limit })
   Reel { graph, scan, archive }
 }
 
-// Does at most `count` of a stage's steps, and returns them.
-pub fn run(
+// A frame that can't be copied.
+pub unique type Buffer { pub number: Int }
+
+// Starts and delivers at most `count` of a stage's steps, and returns them. It doesn't collect.
+pub fn deliver_steps(
   edit frames: Collector<Int>,
   stage: StageId,
   count: Int,

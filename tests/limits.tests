@@ -1,7 +1,7 @@
 // How a stage's places are taken and released.
 import framegc { Collector, FrameId, endless }
 
-import ./lab { Reel, collect_from, named, run }
+import ./lab { Reel, collect_from, named, deliver_steps }
 
 test "a delivery passes its place on to its frame, which keeps it until it's collected" {
   Reel { graph, scan, archive } = Reel.new(scan_limit: 3)
@@ -38,7 +38,7 @@ test "waiting and done come before full" {
   Reel { graph, scan, archive } = Reel.new(archive_limit: 0)
   var frames = Collector<Int>.new(graph)
   expect frames.start(archive) == :waiting(FrameId { stage: scan, number: 0 })
-  expect run(edit frames, scan, 1, bytes: 50) == [0]
+  expect deliver_steps(edit frames, scan, 1, bytes: 50) == [0]
   expect frames.start(archive) == :full
   expect frames.holdup(archive) == :jammed([named(archive, "archive")])
 
@@ -48,13 +48,13 @@ test "waiting and done come before full" {
 }
 
 test "a stage with no place isn't listed in a jam while it's waiting" {
-  Reel { graph, scan, archive } = Reel.new(scan_limit: 0, archive_limit: 0, end: endless)
+  Reel { graph, scan, archive } = Reel.new(end: endless, scan_limit: 0, archive_limit: 0)
   var frames = Collector<Int>.new(graph)
   expect frames.start(archive) == :waiting(FrameId { stage: scan, number: 0 })
   expect frames.holdup(archive) == :jammed([named(scan, "scan")])
 
   frames.set_limit(scan, 1)
-  expect run(edit frames, scan, 1, bytes: 50) == [0]
+  expect deliver_steps(edit frames, scan, 1, bytes: 50) == [0]
   expect frames.start(archive) == :full
   expect frames.holdup(archive) == :jammed([named(archive, "archive")])
 }
@@ -64,7 +64,7 @@ test "a stage has no limit by default, and may have the largest Int" {
   var frames = Collector<Int>.new(graph)
   expect frames.limit(scan) == Int.max_value() and frames.limit(archive) is none
   for stage in [scan, archive] {
-    expect run(edit frames, stage, 10).size == 10
+    expect deliver_steps(edit frames, stage, 10).size == 10
     expect frames.places_used(stage) == 10
   }
 }

@@ -2,12 +2,12 @@ import framegc { Collector, FrameId, Graph, Refusal, Stage, endless }
 import sim
 import tasks
 
-import ./lab { Lab, run }
+import ./lab { Lab, deliver_steps }
 
 test "stages on demand do only the steps that the thumbnails depend on" {
   var lab = Lab.new()
-  expect run(edit lab.frames, lab.scan, 99) == [0, 1, 3, 4, 5, 7, 8, 9]
-  expect run(edit lab.frames, lab.denoise, 99) == [0, 4, 8]
+  expect deliver_steps(edit lab.frames, lab.scan, 99) == [0, 1, 3, 4, 5, 7, 8, 9]
+  expect deliver_steps(edit lab.frames, lab.denoise, 99) == [0, 4, 8]
   expect lab.frames.start(lab.scan) == :done and lab.frames.next_step(lab.scan) is none
   expect lab.frames.get(lab.thumbnails, lab.denoise, 4) == 4
 }
@@ -15,7 +15,7 @@ test "stages on demand do only the steps that the thumbnails depend on" {
 test "a step waits for its whole window, even if it's delivered out of order" {
   var lab = Lab.new()
   expect lab.frames.start(lab.scan) == :started(0)
-  expect run(edit lab.frames, lab.scan, 1) == [1]
+  expect deliver_steps(edit lab.frames, lab.scan, 1) == [1]
   expect lab.frames.start(lab.denoise) == :waiting(FrameId { stage: lab.scan, number: 0 })
   expect lab.frames.get(lab.denoise, lab.scan, 0) fails :not_ready
   lab.frames.deliver(lab.scan, 0, 0, 100).or_fail()
@@ -33,7 +33,7 @@ test "a step doesn't wait for a frame that will never exist" {
 
 test "a stage can't ask outside its pattern, or behind its progress" {
   var lab = Lab.new()
-  _ = run(edit lab.frames, lab.scan, 99)
+  _ = deliver_steps(edit lab.frames, lab.scan, 99)
   expect lab.frames.get(lab.denoise, lab.scan, 2) fails :outside_pattern
   expect lab.frames.get(lab.thumbnails, lab.scan, 0) fails :outside_pattern
   lab.frames.advance(lab.denoise, 1)
@@ -45,14 +45,14 @@ test "a stage can't take back its progress" {
   lab.frames.advance(lab.thumbnails, 2)
   expect lab.frames.advance(lab.thumbnails, 1) fails :takes_back_progress
   expect lab.frames.end_at(lab.thumbnails, 4) fails :takes_back_progress
-  expect run(edit lab.frames, lab.scan, 99) == [7, 8, 9]
+  expect deliver_steps(edit lab.frames, lab.scan, 99) == [7, 8, 9]
   expect lab.frames.advance(lab.scan, 9) fails :takes_back_progress
 }
 
 test "only a running step can deliver, and only once" {
   var lab = Lab.new()
   expect lab.frames.deliver(lab.scan, 0, 77, 100) == :refused(:not_running, 77)
-  _ = run(edit lab.frames, lab.scan, 1)
+  _ = deliver_steps(edit lab.frames, lab.scan, 1)
   expect lab.frames.deliver(lab.scan, 0, 77, 100) == :refused(:not_running, 77)
   expect lab.frames.get(lab.denoise, lab.scan, 0) == 0 and lab.frames.held_bytes == 100
 }
@@ -61,7 +61,7 @@ test "a size that would overflow the total is refused, and its step goes on runn
   var graph = Graph.new()
   scan = graph.add(Stage { name: "scan", work: :every_step })
   var frames = Collector<Int>.new(graph)
-  expect run(edit frames, scan, 128, bytes: 1 << 56) fails :too_many_bytes
+  expect deliver_steps(edit frames, scan, 128, bytes: 1 << 56) fails :too_many_bytes
   frames.deliver(scan, 127, 127, 5).or_fail()
   expect frames.held_bytes == 127 * (1 << 56) + 5
 }

@@ -3,18 +3,16 @@ import framegc { Collector, Delivery, StageId, Start }
 import sim
 import tasks
 
-import ./lab { Pipe }
-
-unique type Buffer { number: Int }
+import ./lab { Buffer, Reel }
 
 shared port Booth = Projector { start, take_buffer, give_back, deliver, skip_to, spare_buffers }
 
 type Projector { frames: Collector<Buffer>, scan: StageId, viewer: StageId, pool: List<Buffer> }
 
 fn Projector.new() -> Projector {
-  Pipe { graph, source, sink } = Pipe.picture(end: 8)
+  Reel { graph, scan: source, archive: viewer } = Reel.new(end: 8)
   pool = List.filled_by(8, number => Buffer { number })
-  Projector { frames: Collector.new(graph), scan: source, viewer: sink, pool }
+  Projector { frames: Collector.new(graph), scan: source, viewer, pool }
 }
 
 fn Projector.start(edit self) -> Start { @frames.start(@scan) }
