@@ -17,7 +17,7 @@ unique type Recycled { number: Int } cleanup Recycler.recycle(number)
 
 test "a refused delivery cleans nothing up" with Recycler = Bin {} {
   reel = Reel.new()
-  var frames = Collector<Recycled>.new(reel.graph)
+  var frames = Collector<Recycled>.new(reel.film.graph)
   expect frames.start(reel.scan) == :started(0)
   frames.deliver(reel.scan, 0, Recycled { number: 3 }, 50).or_fail()
   delivery = frames.deliver(reel.scan, 0, Recycled { number: 4 }, 50)
@@ -32,7 +32,7 @@ test "a refused delivery cleans nothing up" with Recycler = Bin {} {
 
 test "a buffer that arrives after its canceled step was finished comes back" {
   reel = Reel.new()
-  var frames = Collector<Buffer>.new(reel.graph)
+  var frames = Collector<Buffer>.new(reel.film.graph)
   expect frames.start(reel.scan) == :started(0)
   frames.advance(reel.archive, 1)
   expect frames.collect().canceled == [FrameId { stage: reel.scan, number: 0 }]
@@ -43,8 +43,8 @@ test "a buffer that arrives after its canceled step was finished comes back" {
 }
 
 test "a buffer that's refused for its size can be delivered once there's room" {
-  Reel { graph, scan, archive } = Reel.new(end: 200)
-  var frames = Collector<Buffer>.new(graph)
+  Reel { film, scan, archive } = Reel.new(end: 200)
+  var frames = Collector<Buffer>.new(film.graph)
   huge = 1 << 56
   for step in 0..128 { expect frames.start(scan) == :started(step) }
   for step in 0..127 {
@@ -65,8 +65,8 @@ test "a buffer that's refused for its size can be delivered once there's room" {
 }
 
 test "a pool of eight lasts a reel in which every hundredth frame is skipped" {
-  Reel { graph, scan, archive } = Reel.new(end: 2400)
-  var frames = Collector<Buffer>.new(graph), refusals = 0
+  Reel { film, scan, archive } = Reel.new(end: 2400)
+  var frames = Collector<Buffer>.new(film.graph), refusals = 0
   var pool = List.filled_by(8, number => Buffer { number })
   for step in 0..2400 {
     expect frames.start(scan) == :started(step)

@@ -1,85 +1,20 @@
 // Whole pipelines whose film is ended in one call.
-import framegc { Collector, Graph, Input, Limit, Pattern, Stage, StageId, Work, endless }
+import framegc { Collector, Input, Pattern, StageId, endless }
 
-import ./lab { collect_from, named, deliver_steps }
+import ./film { Film, frame_bytes, nearby, reads }
+import ./lab { Night, collect_from, named, deliver_steps }
 
-const frame_bytes = 50
-const nearby = Pattern { before: 2, after: 2 }
 const blocks = Pattern { stride: 24, offset: 12, before: 12, after: 11 }
-
-// Only the stages on demand make frames.
-type Film { graph: Graph = Graph.new(), stages: List<(StageId, Work)> = [] }
-
-fn Film.add(
-  edit self,
-  name: Str,
-  work: Work,
-  take inputs: List<Input> = [],
-  end: Int = endless,
-  limit: Limit? = none,
-) -> StageId {
-  id = @graph.add(Stage { name, work, inputs, end, limit })
-  @stages.push((id, work))
-  id
-}
-
-fn reads(source: StageId, stride: Int = 1, offset: Int = 0) -> Input {
-  Input { source, pattern: Pattern { stride, offset } }
-}
-
-// Starts steps, ends them and collects until no stage can start. It checks that each stage did its
-// steps in turn from 0, and returns how many, including any that were `done` in an earlier run.
-fn Film.run(self, edit frames: Collector<Int>, take done: List<Int> = []) -> List<Int> {
-  var counts = done
-  counts.grow_to(@stages.size, 0)
-  loop {
-    before = counts.sum()
-    for at, (stage, work) in @stages {
-      :started(step) = frames.start(stage) else continue
-      expect step == counts[at] and step < 1000
-      counts[at] += 1
-      match work {
-        :on_demand => frames.deliver(stage, step, step, frame_bytes).or_fail()
-        :every_step => frames.finish(stage, step)
-      }
-
-      _ = frames.collect()
-    }
-
-    if counts.sum() == before { return counts }
-  }
-}
-
-// Runs a film that has been ended, which has to leave nothing behind.
-fn Film.run_to_end(self, edit frames: Collector<Int>, take done: List<Int> = []) -> List<Int> {
-  counts = @run(edit frames, done)
-  for (each, _) in @stages { expect frames.holdup(each) == :finished }
-  expect frames.held_bytes == 0
-  counts
-}
 
 // Ends the film on a fresh collector, and runs it.
 fn Film.run_until(self, stage: StageId, end: Int) -> List<Int> {
   var frames = Collector<Int>.new(@graph)
   frames.end_film(stage, end)
-  @run_to_end(edit frames)
-}
-
-data WholeLab { film: Film, scan: StageId, denoise: StageId }
-
-// Scan and archive are declared with this end.
-fn WholeLab.new(end: Int = endless) -> WholeLab {
-  var film = Film {}
-  scan = film.add("scan", :on_demand, end: end)
-  _ = film.add("archive", :every_step, [reads(scan)], end)
-  denoise = film.add("denoise", :on_demand, [Input { source: scan, pattern: nearby }])
-  _ = film.add("encode", :every_step, [reads(denoise)])
-  _ = film.add("thumbnails", :every_step, [reads(denoise, stride: 24)])
-  WholeLab { film, scan, denoise }
+  @run_to_end(edit frames).counts()
 }
 
 test "the end is carried through strides and windows" {
-  WholeLab { film, scan, .. } = WholeLab.new()
+  Night { film, scan, .. } = Night.new()
   expect film.run_until(scan, 100) == [100, 100, 100, 100, 5]
   expect film.run_until(scan, 97) == [97, 97, 97, 97, 5]
   expect film.run_until(scan, 96) == [96, 96, 96, 96, 4]
@@ -87,7 +22,7 @@ test "the end is carried through strides and windows" {
 }
 
 test "the end goes only downstream" {
-  WholeLab { film, denoise, .. } = WholeLab.new(end: 240)
+  Night { film, denoise, .. } = Night.new(scan_end: 240)
   expect film.run_until(denoise, 48) == [240, 240, 48, 48, 2]
 }
 
@@ -141,14 +76,14 @@ test "ending the film clears a jam" {
   scan = film.add("scan", :on_demand, limit: 4)
   archive = film.add("archive", :every_step, [Input { source: scan, pattern: nearby }])
   var frames = Collector<Int>.new(film.graph)
-  expect film.run(edit frames) == [4, 2]
+  expect film.run(edit frames).counts() == [4, 2]
   for stage in [scan, archive] {
     expect frames.holdup(stage) == :jammed([named(scan, "scan")])
   }
 
   frames.end_film(scan, 4)
   expect frames.holdup(archive) == :busy([named(archive, "archive")])
-  expect film.run(edit frames, done: [4, 2]) == [4, 4]
+  expect film.run(edit frames).counts(done: [4, 2]) == [4, 4]
   for stage in [scan, archive] { expect frames.holdup(stage) == :finished }
   expect frames.limit(scan) == 4
 }
@@ -165,7 +100,7 @@ test "an end past the stage's own is refused, and isn't carried" {
   (film, scan) = overlong_archive()
   var frames = Collector<Int>.new(film.graph)
   expect frames.end_film(scan, 101) fails :takes_back_progress
-  expect film.run(edit frames) == [100, 200]
+  expect film.run(edit frames).counts() == [100, 200]
 }
 
 test "the end that a stage already has is carried" {
@@ -178,14 +113,14 @@ test "the film can be ended again, sooner" {
   var frames = Collector<Int>.new(film.graph)
   frames.end_film(scan, 100)
   frames.end_film(scan, 60)
-  expect film.run(edit frames) == [60, 60]
+  expect film.run(edit frames).counts() == [60, 60]
 }
 
 test "ending a single stage ends no other" {
   (film, scan) = overlong_archive()
   var frames = Collector<Int>.new(film.graph)
   frames.end_at(scan, 60)
-  expect film.run(edit frames) == [60, 200]
+  expect film.run(edit frames).counts() == [60, 200]
 }
 
 test "a later end of a single stage isn't carried until the film is ended again" {
@@ -196,10 +131,10 @@ test "a later end of a single stage isn't carried until the film is ended again"
   frames.end_film(scan, 100)
   frames.end_at(scan, 60)
   var ended_again = copy frames
-  expect film.run_to_end(edit frames) == [60, 100]
+  expect film.run_to_end(edit frames).counts() == [60, 100]
 
   ended_again.end_film(scan, 60)
-  expect film.run_to_end(edit ended_again) == [60, 60]
+  expect film.run_to_end(edit ended_again).counts() == [60, 60]
 }
 
 test "a stage that ends sooner keeps its end, and its readers run out from there" {
@@ -213,7 +148,7 @@ test "a stage that ends sooner keeps its end, and its readers run out from there
   var frames = Collector<Int>.new(film.graph)
   frames.end_at(trailer, 20)
   frames.end_film(scan, 100)
-  expect film.run(edit frames) == [100, 100, 20, 20]
+  expect film.run(edit frames).counts() == [100, 100, 20, 20]
 }
 
 test "an input may never run out, and the end still reaches the stages after it" {
@@ -267,7 +202,7 @@ test "the frames that a retired stage made are still read, up to the film's end"
   frames.end_film(chain.scan, end)
   _ = frames.collect()
   expect frames.held_bytes == held_bytes
-  expect chain.film.run_to_end(edit frames, done: [50, 50, 10]) == [50, 50, 10 + steps_left]
+  expect chain.film.run_to_end(edit frames).counts(done: [50, 50, 10]) == [50, 50, 10 + steps_left]
 }
 
 test "a retired stage's running steps are read too, but not those that it gave up" {
@@ -282,7 +217,7 @@ test "a retired stage's running steps are read too, but not those that it gave u
     frames.deliver(chain.denoise, step, step, frame_bytes).or_fail()
   }
 
-  expect chain.film.run_to_end(edit frames, done: [50, 50]) == [50, 50, 50]
+  expect chain.film.run_to_end(edit frames).counts(done: [50, 50]) == [50, 50, 50]
 }
 
 test "a retired stage's steps are read even if they ended with no frame" {
@@ -298,7 +233,7 @@ test "a retired stage's steps are read even if they ended with no frame" {
   frames.end_film(scan, 100)
   for number in [0, 9] { expect frames.get(encode, denoise, number) is none }
   expect frames.get(encode, denoise, 10) fails :outside_pattern
-  expect film.run_to_end(edit frames, done: [10, 10]) == [10, 10, 10]
+  expect film.run_to_end(edit frames).counts(done: [10, 10]) == [10, 10, 10]
 }
 
 test "the named stage's readers go by the end that's given, though it has made later frames" {
@@ -308,7 +243,7 @@ test "the named stage's readers go by the end that's given, though it has made l
   frames.end_film(chain.denoise, 20)
   expect frames.held_bytes == 2500
   expect frames.collect().freed.size == 30 and frames.held_bytes == 1000
-  expect chain.film.run_to_end(edit frames, done: [50, 50]) == [50, 50, 20]
+  expect chain.film.run_to_end(edit frames).counts(done: [50, 50]) == [50, 50, 20]
 }
 
 test "the readers of a stage that has started nothing go by its end" {
@@ -316,7 +251,7 @@ test "the readers of a stage that has started nothing go by its end" {
   var frames = Collector<Int>.new(film.graph)
   frames.end_at(denoise, 0)
   frames.end_film(scan, 100)
-  expect film.run_to_end(edit frames) == [0, 0, 0]
+  expect film.run_to_end(edit frames).counts() == [0, 0, 0]
 
   short = Chain.new(denoise_end: 50)
   expect short.film.run_until(short.scan, 100) == [50, 50, 50]
@@ -368,27 +303,14 @@ test "the first step to cover the last frame is counted from 0, wherever a stage
   (first, scanned, encoded): (Int, List<Int>, List<Int>) =
     each((98, [96, 97, 98, 99], [98, 99]), (100, [], []))
   is_advanced = each(false, true)
-  var graph = Graph.new()
-  scan = graph.add(Stage { name: "scan", work: :on_demand })
-  encode = graph.add(Stage {
-    name: "encode",
-    work: :every_step,
-    inputs: [Input { source: scan, pattern: nearby }],
-    first: if is_advanced { 0 } else { first },
-  })
-
-  var frames = Collector<Int>.new(graph)
+  var film = Film {}
+  scan = film.add("scan", :on_demand)
+  window = Input { source: scan, pattern: nearby }
+  encode = film.add("encode", :every_step, [window], first: if is_advanced { 0 } else { first })
+  var frames = Collector<Int>.new(film.graph)
   if is_advanced { frames.advance(encode, first) }
   frames.end_film(scan, 100)
-  expect deliver_steps(edit frames, scan, 1000, frame_bytes) == scanned
-  for step in encoded {
-    expect frames.start(encode) == :started(step)
-    frames.finish(encode, step)
-  }
-
-  _ = frames.collect()
-  for stage in [scan, encode] { expect frames.holdup(stage) == :finished }
-  expect frames.held_bytes == 0
+  expect film.run_to_end(edit frames).steps == [scanned, encoded]
 }
 
 test "a reader of blocks gets the last frames that a retired stage made" {
@@ -396,7 +318,7 @@ test "a reader of blocks gets the last frames that a retired stage made" {
   var frames = chain.denoised(50)
   frames.end_at(chain.denoise, 0)
   frames.end_film(chain.scan, 100)
-  expect chain.film.run_to_end(edit frames, done: [50, 50]) == [50, 50, 3]
+  expect chain.film.run_to_end(edit frames).counts(done: [50, 50]) == [50, 50, 3]
 }
 
 test "the shorter of two sources cuts the longer, unless it's ended alone" {
@@ -407,28 +329,9 @@ test "the shorter of two sources cuts the longer, unless it's ended alone" {
   var cut = Collector<Int>.new(film.graph), kept = Collector<Int>.new(film.graph)
   endings = each([(picture, 100), (sound, 90)], [(sound, 90), (picture, 100)])
   for (source, end) in endings { cut.end_film(source, end) }
-  expect film.run_to_end(edit cut) == [90, 90, 90]
+  expect film.run_to_end(edit cut).counts() == [90, 90, 90]
 
   kept.end_at(sound, 90)
   kept.end_film(picture, 100)
-  expect film.run_to_end(edit kept) == [100, 90, 100]
-}
-
-test "a reader of one fixed frame hides a jam until it has an end" {
-  var film = Film {}
-  scan = film.add("scan", :on_demand, limit: 4)
-  archive = film.add("archive", :every_step, [Input { source: scan, pattern: nearby }])
-  still = film.add("still", :every_step, [reads(scan, stride: 0)])
-  var frames = Collector<Int>.new(film.graph)
-  expect deliver_steps(edit frames, scan, 4, frame_bytes) == [0, 1, 2, 3]
-  for step in 0..2 {
-    expect frames.start(archive) == :started(step)
-    frames.finish(archive, step)
-  }
-
-  expect frames.holdup(archive) == :busy([named(still, "still")])
-
-  frames.end_at(still, 10)
-  expect film.run(edit frames, done: [4, 2]) == [4, 2, 10]
-  expect frames.holdup(archive) == :jammed([named(scan, "scan")])
+  expect film.run_to_end(edit kept).counts() == [100, 90, 100]
 }

@@ -1,41 +1,8 @@
 // Whole pipelines that jam, stall or finish under their limits.
-import framegc { Collector, FrameId, Graph, Input, Limit, Pattern, Stage, StageId }
+import framegc { Collector, FrameId, Input, Limit, StageId }
 
-import ./lab { Reel, named }
-
-const frame_bytes = 50
-const nearby = Pattern { before: 2, after: 2 }
-
-// Gives the stages a step each in this order, with a collection after each, until none can start.
-// Only the `makers` deliver frames. It returns the most frames that were ever in memory.
-fn run(
-  edit frames: Collector<Int>,
-  turns: [StageId],
-  makers: [StageId],
-  hang: FrameId? = none,
-) -> Int {
-  var peak = 0, is_hung = false, has_moved = true
-  while has_moved {
-    has_moved = false
-    for stage in turns {
-      if is_hung and stage == hang?.stage { continue }
-      :started(number) = frames.start(stage) else continue
-      has_moved = true
-      if hang == FrameId { stage, number } {
-        is_hung = true
-      } else if makers.has(stage) {
-        frames.deliver(stage, number, number, frame_bytes).or_fail()
-      } else {
-        frames.finish(stage, number)
-      }
-
-      peak = max(peak, frames.held_bytes / frame_bytes)
-      _ = frames.collect()
-    }
-  }
-
-  peak
-}
+import ./film { Film, frame_bytes, nearby, reads }
+import ./lab { Night, Reel, deliver_steps, named }
 
 // Checks that a stage with no running step has just these frames, which `reader` may ask for.
 fn expect_frames(frames: Collector<Int>, source: StageId, reader: StageId, first: Int, last: Int) {
@@ -44,9 +11,9 @@ fn expect_frames(frames: Collector<Int>, source: StageId, reader: StageId, first
 }
 
 test "a limit that's narrower than a window jams, until it's raised" {
-  Reel { graph, scan, archive } = Reel.new(scan_limit: 4, pattern: nearby)
-  var frames = Collector<Int>.new(graph)
-  _ = run(edit frames, [scan, archive], makers: [scan])
+  Reel { film, scan, archive } = Reel.new(scan_limit: 4, pattern: nearby)
+  var frames = Collector<Int>.new(film.graph)
+  _ = film.run(edit frames)
   expect frames.start(scan) == :full
   expect_frames(frames, scan, archive, first: 0, last: 3)
   expect frames.start(archive) == :waiting(FrameId { stage: scan, number: 4 })
@@ -56,37 +23,11 @@ test "a limit that's narrower than a window jams, until it's raised" {
 
   frames.set_limit(scan, 5)
   expect frames.holdup(archive) == :busy([named(scan, "scan")])
-  expect run(edit frames, [scan, archive], makers: [scan]) == 5
-  for stage in [scan, archive] { expect frames.holdup(stage) == :finished }
+  expect film.run_to_end(edit frames).peak_frames == 5
 }
 
-data Night {
-  graph: Graph,
-  scan: StageId,
-  archive: StageId,
-  denoise: StageId,
-  encode: StageId,
-  thumbnails: StageId,
-}
-
-fn Night.new() -> Night {
-  var graph = Graph.new()
-  scan = graph.add(Stage { name: "scan", work: :on_demand, end: 240, limit: 8 })
-  archive = graph.add(Stage {
-    name: "archive",
-    work: :every_step,
-    inputs: [Input { source: scan }],
-    end: 240,
-  })
-
-  window = Input { source: scan, pattern: nearby }
-  denoise =
-    graph.add(Stage { name: "denoise", work: :on_demand, inputs: [window], end: 240, limit: 4 })
-  clean = Input { source: denoise }
-  encode = graph.add(Stage { name: "encode", work: :every_step, inputs: [clean], end: 240 })
-  sparse = Input { source: denoise, pattern: Pattern { stride: 24 } }
-  thumbnails = graph.add(Stage { name: "thumbnails", work: :every_step, inputs: [sparse], end: 10 })
-  Night { graph, scan, archive, denoise, encode, thumbnails }
+fn limited_night() -> Night {
+  Night.new(scan_end: 240, denoise_end: 240, thumbnails_end: 10, scan_limit: 8, denoise_limit: 4)
 }
 
 fn Night.turns(self) -> List<StageId> {
@@ -94,18 +35,16 @@ fn Night.turns(self) -> List<StageId> {
 }
 
 test "limits hold back a scanner that's three times as fast as the rest" {
-  night = Night.new()
-  var frames = Collector<Int>.new(night.graph)
-  expect run(edit frames, night.turns(), makers: [night.scan, night.denoise]) <= 12
-  for stage in night.turns() { expect frames.holdup(stage) == :finished }
-  expect frames.held_bytes == 0
+  night = limited_night()
+  var frames = Collector<Int>.new(night.film.graph)
+  expect night.film.run_to_end(edit frames, night.turns()).peak_frames <= 12
 }
 
 test "a hung stage is named, and not the top holder that's waiting for it" {
-  night = Night.new()
-  var frames = Collector<Int>.new(night.graph)
+  night = limited_night()
+  var frames = Collector<Int>.new(night.film.graph)
   hang = FrameId { stage: night.encode, number: 18 }
-  _ = run(edit frames, night.turns(), [night.scan, night.denoise], hang)
+  _ = night.film.run(edit frames, night.turns(), hang)
   expect_frames(frames, night.scan, night.denoise, first: 20, last: 27)
   expect_frames(frames, night.denoise, night.encode, first: 18, last: 21)
   expect frames.held_bytes == 12 * frame_bytes
@@ -120,16 +59,14 @@ data Mixer { frames: Collector<Int>, scan: StageId, ahead: StageId, mix: StageId
 
 // Leaves sound's first step running, and runs the others.
 fn run_mixer(limit: Limit) -> Mixer {
-  var graph = Graph.new()
-  scan = graph.add(Stage { name: "scan", work: :on_demand, end: 100, limit })
-  later = Input { source: scan, pattern: Pattern { offset: 12 } }
-  ahead = graph.add(Stage { name: "ahead", work: :on_demand, inputs: [later], end: 100 })
-  inputs: List<Input> = [Input { source: scan }, Input { source: ahead }]
-  mix = graph.add(Stage { name: "mix", work: :every_step, inputs, end: 100 })
-  sound = graph.add(Stage { name: "sound", work: :every_step, end: 100 })
-  var frames = Collector<Int>.new(graph)
+  var film = Film {}
+  scan = film.add("scan", :on_demand, end: 100, limit: limit)
+  ahead = film.add("ahead", :on_demand, [reads(scan, offset: 12)], end: 100)
+  mix = film.add("mix", :every_step, [reads(scan), reads(ahead)], end: 100)
+  sound = film.add("sound", :every_step, end: 100)
+  var frames = Collector<Int>.new(film.graph)
   expect frames.start(sound) == :started(0)
-  _ = run(edit frames, [scan, ahead, mix], makers: [scan, ahead])
+  _ = film.run(edit frames, turns: [scan, ahead, mix])
   Mixer { frames, scan, ahead, mix, sound }
 }
 
@@ -150,4 +87,23 @@ test "a jam is found while another stage is busy, and giving up a step clears it
 test "a limit that spans both paths doesn't jam" {
   Mixer { frames, scan, ahead, mix, .. } = run_mixer(limit: 13)
   for stage in [scan, ahead, mix] { expect frames.holdup(stage) == :finished }
+}
+
+test "a reader of one fixed frame hides a jam until it has an end" {
+  var film = Film {}
+  scan = film.add("scan", :on_demand, limit: 4)
+  archive = film.add("archive", :every_step, [Input { source: scan, pattern: nearby }])
+  still = film.add("still", :every_step, [reads(scan, stride: 0)])
+  var frames = Collector<Int>.new(film.graph)
+  expect deliver_steps(edit frames, scan, 4, frame_bytes) == [0, 1, 2, 3]
+  for step in 0..2 {
+    expect frames.start(archive) == :started(step)
+    frames.finish(archive, step)
+  }
+
+  expect frames.holdup(archive) == :busy([named(still, "still")])
+
+  frames.end_at(still, 10)
+  expect film.run(edit frames).counts(done: [4, 2]) == [4, 2, 10]
+  expect frames.holdup(archive) == :jammed([named(scan, "scan")])
 }

@@ -15,7 +15,7 @@ fn panics(action: concurrent fn()) -> Bool {
 fn sound_reel() -> Reel { Reel.new(names: ("sound", "mix")) }
 
 fn scanned(picture: Reel, count: Int) -> Collector<Int> {
-  var frames = Collector<Int>.new(picture.graph)
+  var frames = Collector<Int>.new(picture.film.graph)
   _ = deliver_steps(edit frames, picture.scan, count, bytes: 50) catch refusal {
     panic("{refusal}")
   }
@@ -51,7 +51,7 @@ test "a stage can't be added with an input from another graph" {
   inputs: List<Input> = [Input { source: sound_reel().scan }]
   sim.allow_panics(1)
   expect panics(() => {
-    var graph = Reel.new().graph
+    var graph = Reel.new().film.graph
     _ = graph.add(Stage { name: "thumbnails", work: :every_step, inputs })
   })
 }
@@ -59,7 +59,7 @@ test "a stage can't be added with an input from another graph" {
 test "graphs that are declared alike share their ids" {
   first = Reel.new()
   second = Reel.new()
-  var frames = scanned(Reel { ..first, graph: second.graph }, 10)
+  var frames = scanned(Reel { ..first, film: second.film }, 10)
   frames.advance(first.archive, 5)
   freed = frames.collect().freed
   expect freed.map(each => each.number) == [0, 1, 2, 3, 4]
@@ -72,7 +72,7 @@ test "graphs that are declared alike share their ids" {
 test "two stages with one name have their own ids" {
   var picture = Reel.new()
   inputs: List<Input> = [Input { source: picture.scan }]
-  twin = picture.graph.add(Stage { name: "archive", work: :every_step, inputs, end: 10 })
+  twin = picture.film.graph.add(Stage { name: "archive", work: :every_step, inputs, end: 10 })
   expect twin != picture.archive
   var frames = scanned(picture, 5)
   frames.advance(picture.archive, 5)

@@ -4,8 +4,8 @@ import framegc { Collector, FrameId, endless }
 import ./lab { Reel, collect_from, named, deliver_steps }
 
 test "a delivery passes its place on to its frame, which keeps it until it's collected" {
-  Reel { graph, scan, archive } = Reel.new(scan_limit: 3)
-  var frames = Collector<Int>.new(graph)
+  Reel { film, scan, archive } = Reel.new(scan_limit: 3)
+  var frames = Collector<Int>.new(film.graph)
   for step in 0..3 { expect frames.start(scan) == :started(step) }
   for step in 0..2 { expect frames.deliver(scan, step, step, 50) == :stored }
   expect frames.start(scan) == :full
@@ -21,8 +21,8 @@ test "a delivery passes its place on to its frame, which keeps it until it's col
 }
 
 test "a canceled step keeps its place, and a full answer passes over nothing" {
-  Reel { graph, scan, archive } = Reel.new(scan_limit: 1)
-  var frames = Collector<Int>.new(graph)
+  Reel { film, scan, archive } = Reel.new(scan_limit: 1)
+  var frames = Collector<Int>.new(film.graph)
   expect frames.start(scan) == :started(0)
   frames.advance(archive, 5)
   expect frames.collect().canceled == [FrameId { stage: scan, number: 0 }]
@@ -35,8 +35,8 @@ test "a canceled step keeps its place, and a full answer passes over nothing" {
 }
 
 test "waiting and done come before full" {
-  Reel { graph, scan, archive } = Reel.new(archive_limit: 0)
-  var frames = Collector<Int>.new(graph)
+  Reel { film, scan, archive } = Reel.new(archive_limit: 0)
+  var frames = Collector<Int>.new(film.graph)
   expect frames.start(archive) == :waiting(FrameId { stage: scan, number: 0 })
   expect deliver_steps(edit frames, scan, 1, bytes: 50) == [0]
   expect frames.start(archive) == :full
@@ -48,8 +48,8 @@ test "waiting and done come before full" {
 }
 
 test "a stage with no place isn't listed in a jam while it's waiting" {
-  Reel { graph, scan, archive } = Reel.new(end: endless, scan_limit: 0, archive_limit: 0)
-  var frames = Collector<Int>.new(graph)
+  Reel { film, scan, archive } = Reel.new(end: endless, scan_limit: 0, archive_limit: 0)
+  var frames = Collector<Int>.new(film.graph)
   expect frames.start(archive) == :waiting(FrameId { stage: scan, number: 0 })
   expect frames.holdup(archive) == :jammed([named(scan, "scan")])
 
@@ -60,8 +60,8 @@ test "a stage with no place isn't listed in a jam while it's waiting" {
 }
 
 test "a stage has no limit by default, and may have the largest Int" {
-  Reel { graph, scan, archive } = Reel.new(scan_limit: Int.max_value())
-  var frames = Collector<Int>.new(graph)
+  Reel { film, scan, archive } = Reel.new(scan_limit: Int.max_value())
+  var frames = Collector<Int>.new(film.graph)
   expect frames.limit(scan) == Int.max_value() and frames.limit(archive) is none
   for stage in [scan, archive] {
     expect deliver_steps(edit frames, stage, 10).size == 10
@@ -70,9 +70,9 @@ test "a stage has no limit by default, and may have the largest Int" {
 }
 
 test "a limit can be changed in one collector, but not to below the places in use" {
-  Reel { graph, scan, .. } = Reel.new(scan_limit: 3)
-  earlier = Collector<Int>.new(graph)
-  var frames = Collector<Int>.new(graph)
+  Reel { film, scan, .. } = Reel.new(scan_limit: 3)
+  earlier = Collector<Int>.new(film.graph)
+  var frames = Collector<Int>.new(film.graph)
   for step in 0..2 { expect frames.start(scan) == :started(step) }
   frames.deliver(scan, 0, 0, 50).or_fail()
   expect frames.set_limit(scan, 1) fails :below_places_used
@@ -82,5 +82,5 @@ test "a limit can be changed in one collector, but not to below the places in us
   expect frames.start(scan) == :full
   frames.set_limit(scan, none)
   expect frames.start(scan) == :started(2)
-  expect earlier.limit(scan) == 3 and Collector<Int>.new(graph).limit(scan) == 3
+  expect earlier.limit(scan) == 3 and Collector<Int>.new(film.graph).limit(scan) == 3
 }

@@ -10,9 +10,9 @@ shared port Booth = Projector { start, take_buffer, give_back, deliver, skip_to,
 type Projector { frames: Collector<Buffer>, scan: StageId, viewer: StageId, pool: List<Buffer> }
 
 fn Projector.new() -> Projector {
-  Reel { graph, scan: source, archive: viewer } = Reel.new(end: 8)
+  Reel { film, scan: source, archive: viewer } = Reel.new(end: 8)
   pool = List.filled_by(8, number => Buffer { number })
-  Projector { frames: Collector.new(graph), scan: source, viewer, pool }
+  Projector { frames: Collector.new(film.graph), scan: source, viewer, pool }
 }
 
 fn Projector.start(edit self) -> Start { @frames.start(@scan) }
