@@ -4,7 +4,7 @@ import random { Rng }
 import sim
 import tasks
 
-import ./lab { Reel, deliver_steps }
+import ./lab { Lab, Reel, deliver_steps }
 
 fn panics(action: concurrent fn()) -> Bool {
   tasks.isolated(action) catch report { return report.reason is :panic }
@@ -135,6 +135,24 @@ fn give(graph: Graph, use: Use, id: StageId, other: StageId) {
     :set_limit => frames.set_limit(id, none) catch _ {}
     :holdup => _ = frames.holdup(id)
   }
+}
+
+test "every call panics on a stage that's past the last one" {
+  stage = Lab.new().thumbnails
+  use = each(Use.all)
+  sim.allow_panics(1)
+  expect panics(() => give(Graph.new(), use, stage, other: stage))
+}
+
+test "get panics on a source that's past the last stage" {
+  source = Lab.new().thumbnails
+  var graph = Graph.new()
+  scan = graph.add(Stage { name: "scan", work: :every_step })
+  frames = Collector<Int>.new(graph)
+  sim.allow_panics(1)
+  expect panics(() => {
+    _ = frames.get(scan, source, 0) catch _ { return }
+  })
 }
 
 data Drawn { graph: Graph, ids: List<StageId>, names: List<Text> }

@@ -1,6 +1,4 @@
 import framegc { Collector, FrameId, Graph, Refusal, Stage, endless }
-import sim
-import tasks
 
 import ./lab { Lab, deliver_steps }
 
@@ -79,41 +77,4 @@ test "each of the other refusals has its own words" {
   expect "{Refusal.too_many_bytes}"
     == "the sizes of the frames would add up to more than an Int can hold"
   expect "{Refusal.below_places_used}" == "the stage is using more places than that limit allows"
-}
-
-type Call = next_step | start | get | deliver | finish | advance | end_at
-
-test "every call panics on a stage that's past the last one" {
-  stage = Lab.new().thumbnails
-  call = each(Call.all)
-  sim.allow_panics(1)
-  var has_panicked = false
-  tasks.isolated(() => {
-    var frames = Collector<Int>.new(Graph.new())
-    match call {
-      :next_step => _ = frames.next_step(stage)
-      :start => _ = frames.start(stage)
-      :get => _ = frames.get(stage, stage, -1) catch _ { return }
-      :deliver => _ = frames.deliver(stage, 0, 0, 1)
-      :finish => frames.finish(stage, 0) catch _ {}
-      :advance => frames.advance(stage, 0) catch _ {}
-      :end_at => frames.end_at(stage, 0) catch _ {}
-    }
-  }) catch report {
-    has_panicked = report.reason is :panic
-  }
-
-  expect has_panicked
-}
-
-test "get panics on a source that's past the last stage" {
-  source = Lab.new().thumbnails
-  sim.allow_panics(1)
-  var graph = Graph.new()
-  scan = graph.add(Stage { name: "scan", work: :every_step })
-  frames = Collector<Int>.new(graph)
-  expect tasks.isolated(() => frames.get(scan, source, 0) succeeds) fails tasks.StopReport {
-    reason: :panic,
-    ..,
-  }
 }
