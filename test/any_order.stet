@@ -3,18 +3,13 @@
 import framegc { Collector, Graph, Input, Pattern, Stage }
 import random { Rng }
 
-const night = 12 * 60 * 60 * 24  // Twelve hours of film, at 24 frames a second.
+import ./support/timing { TooSlow, allowed_slowdown, nanoseconds_since, night }
 
-// Jumping around in memory costs a few times as much, and a busy machine adds to that. Work that
-// grows with the film costs hundreds of times as much.
-const allowed_slowdown = 30
-
-data TooSlow { name: Text, steps_done: Int, limit: Duration }
 data WrongFrames { name: Text, freed: Int }
 
 // Starts every step, and then scans and denoises them in this order, with a collection after each.
-// It returns the time that it took.
-fn run(name: Str, pattern: Pattern, order: [Int], limit: Duration) -> Duration {
+// It returns the nanoseconds that it took.
+fn run(name: Str, pattern: Pattern, order: [Int], limit_ns: Int) -> Int {
   var graph = Graph.new()
   scan = graph.add(Stage { name: "scan", work: :on_demand, end: night })
   inputs: List<Input> = [Input { source: scan, pattern }]
@@ -28,19 +23,19 @@ fn run(name: Str, pattern: Pattern, order: [Int], limit: Duration) -> Duration {
       frames.deliver(stage, step, step, 1).or_fail()
       freed += frames.collect().freed.size
       steps_done += 1
-      check_time(name, start, steps_done, limit)
+      check_time(name, start, steps_done, limit_ns)
     }
   }
 
   if freed != 2 * night { fail WrongFrames { name, freed } }
-  elapsed = Clock.monotonic() - start
-  Console.print("{name}: {steps_done} steps of {elapsed.micros() * 1000 / steps_done} ns")
-  elapsed
+  taken_ns = nanoseconds_since(start)
+  Console.print("{name}: {steps_done} steps of {taken_ns / steps_done} ns")
+  taken_ns
 }
 
 // Cuts the thumbnails short by one at a time. Denoise hasn't started, and only one in 24 of its
 // steps is wanted, so each cut has to find which of its input the earlier ones still need.
-fn cut_from_the_end(pattern: Pattern, limit: Duration) {
+fn cut_from_the_end(pattern: Pattern, limit_ns: Int) {
   name = "cut from the end"
   var graph = Graph.new()
   scan = graph.add(Stage { name: "scan", work: :on_demand, end: night })
@@ -57,16 +52,19 @@ fn cut_from_the_end(pattern: Pattern, limit: Duration) {
   for end in reverse 0..count {
     frames.end_at(thumbnails, end)
     freed += frames.collect().freed.size
-    check_time(name, start, count - end, limit)
+    check_time(name, start, count - end, limit_ns)
   }
 
   if freed != night { fail WrongFrames { name, freed } }
   Console.print("{name}: {(Clock.monotonic() - start).ms()} ms")
 }
 
-fn check_time(name: Str, start: MonotonicTime, steps_done: Int, limit: Duration) {
-  if steps_done % 256 == 0 and Clock.monotonic() - start > limit {
-    fail TooSlow { name, steps_done, limit }
+// A run that grows with the film could take hours, so it fails as soon as it passes its limit.
+fn check_time(name: Str, start: MonotonicTime, steps_done: Int, limit_ns: Int) {
+  if steps_done % 256 != 0 { return }
+  taken_ns = nanoseconds_since(start)
+  if taken_ns > limit_ns {
+    fail TooSlow { name: "{name}, after {steps_done} steps", taken_ns, limit_ns }
   }
 }
 
@@ -93,17 +91,24 @@ fn draw_order(edit rng: Rng, reel_count: Int) -> List<Int> {
 
 fn main() {
   nearby = Pattern { before: 2, after: 2 }
-  limit = run("in order", nearby, List.filled_by(night, i => i), 10m) * allowed_slowdown
+  in_order_ns =
+    run("in order", nearby, List.filled_by(night, i => i), limit_ns: 10m.micros() * 1000)
+  limit_ns = in_order_ns * allowed_slowdown
 
   eight_reels = List.filled_by(night, i => i % 8 * (night / 8) + i / 8)
-  _ = run("eight workers with a reel each", nearby, eight_reels, limit)
+  _ = run("eight workers with a reel each", nearby, eight_reels, limit_ns)
 
   wide = Pattern { before: 50_000, after: 50_000 }
-  _ = run("a wide window, last step first", wide, List.filled_by(night, i => night - 1 - i), limit)
-  cut_from_the_end(wide, limit)
+  _ = run(
+    "a wide window, last step first",
+    wide,
+    List.filled_by(night, i => night - 1 - i),
+    limit_ns,
+  )
+  cut_from_the_end(wide, limit_ns)
 
   var rng = random.new(1)
   for reel_count in [2, 5, 100, 10_000, night] {
-    _ = run("{reel_count} reels", nearby, draw_order(edit rng, reel_count), limit)
+    _ = run("{reel_count} reels", nearby, draw_order(edit rng, reel_count), limit_ns)
   }
 }

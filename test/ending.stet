@@ -1,9 +1,8 @@
 // Times `end_film` on long films, and on graphs with many paths.
 import framegc { Collector, Graph, Input, Pattern, Stage, endless }
 
-import ./support/timing { compare, time }
+import ./support/timing { compare, night, time }
 
-const night = 12 * 60 * 60 * 24  // Twelve hours of film, at 24 frames a second.
 const nearby = Pattern { before: 1, after: 1 }
 
 // Each call cuts a frame off the film, so this is longer than the calls that there's time for.
@@ -40,10 +39,13 @@ fn time_ending(length: Int, held: Int = 0, depth: Int = 0, has_joins: Bool = fal
 
 fn main() {
   small_ns = time_ending(long_enough)
-  compare("a long film", small_ns, time_ending(endless))
-  compare("many frames", small_ns, time_ending(endless, held: night))
+  compare("a long film", () => small_ns, () => time_ending(endless))
+  compare("many frames", () => small_ns, () => time_ending(endless, held: night))
   for depth in [60, 1000, 1_000_000] {
-    one_path_ns = time_ending(endless, depth: depth)
-    compare("many paths", one_path_ns, time_ending(endless, depth: depth, has_joins: true))
+    compare(
+      "many paths",
+      () => time_ending(endless, depth: depth),
+      () => time_ending(endless, depth: depth, has_joins: true),
+    )
   }
 }

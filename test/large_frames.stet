@@ -3,18 +3,22 @@
 import framegc { Collector, Graph, Input, Limit, Pattern, Stage }
 import random
 
+import ./support/timing { compare, nanoseconds_since }
+
 const minute = 60 * 24
 const hd = 1920 * 1080 * 3
 const uhd = 3840 * 2160 * 3
 
 // This allows for a busy machine, and for frames that no longer fit in the processor's cache.
-const allowed_slowdown = 4
+const slowdown = 4
+
+// Other scripts run beside this one, and may slow just one run of a pair.
+const tries = 3
 
 data Frame<n> { pixels: [u8; n] }
 
 data WrongFrame { number: Int }
 data WrongCount { freed: Int, held_bytes: Int }
-data TooSlow { bytes: Int, held: Int }
 
 fn Frame.new(number: Int) -> Frame<n> { Frame { pixels: [u8.wrap(number); n] } }
 
@@ -26,7 +30,7 @@ fn Frame.check(self, number: Int) {
 }
 
 // Scan runs as far ahead of archive as its limit allows.
-fn time_film<n>(length: Int, limit: Limit) -> Duration {
+fn time_film<n>(length: Int, limit: Limit) -> Int {
   var graph = Graph.new()
   scan = graph.add(Stage { name: "scan", work: :on_demand, limit })
   inputs: List<Input> = [Input { source: scan }]
@@ -52,17 +56,17 @@ fn time_film<n>(length: Int, limit: Limit) -> Duration {
     }
   }
 
-  taken = Clock.monotonic() - start
-  Console.print("{length} frames of {n} bytes, with a limit of {limit}: {taken.ms()} ms")
+  taken_ns = nanoseconds_since(start)
+  Console.print("{length} frames of {n} bytes, with a limit of {limit}: {taken_ns / 1_000_000} ms")
   if freed != length or frames.held_bytes != 0 {
     fail WrongCount { freed, held_bytes: frames.held_bytes }
   }
 
-  taken
+  taken_ns
 }
 
 // Delivers and frees frames in a random order, between `held` others that a stalled reader keeps.
-fn time_among<n>(length: Int, held: Int) -> Duration {
+fn time_among<n>(length: Int, held: Int) -> Int {
   var graph = Graph.new()
   scan = graph.add(Stage { name: "scan", work: :every_step, end: length })
   stride = length / (held + 1)
@@ -90,19 +94,16 @@ fn time_among<n>(length: Int, held: Int) -> Duration {
     freed[0].frame.check(number)
   }
 
-  taken = Clock.monotonic() - start
-  Console.print("{running.size} frames of {n} bytes, among {held} others: {taken.ms()} ms")
-  taken
+  taken_ns = nanoseconds_since(start)
+  Console.print(
+    "{running.size} frames of {n} bytes, among {held} others: {taken_ns / 1_000_000} ms"
+  )
+  taken_ns
 }
 
-// Other scripts run beside this one, and may slow just one run of a pair. So a pair gets three
-// tries.
-fn compare<E>(bytes: Int, held: Limit, fewest: Limit, time: fn(Limit) -> Duration fails E) {
-  for _ in 0..3 {
-    if time(held) <= time(fewest) * allowed_slowdown { return }
-  }
-
-  fail TooSlow { bytes, held }
+fn check_among<n>(length: Int, held: Int) {
+  name = "{n} bytes among {held} others"
+  compare(name, () => time_among<n>(length, 0), () => time_among<n>(length, held), slowdown, tries)
 }
 
 fn main() {
@@ -110,9 +111,18 @@ fn main() {
   _ = time_film<uhd>(24, limit: 8)
 
   for held in [10, 100, 1000] {
-    compare(16_384, held, 0, count => time_among<16_384>(200_000, held: count))
-    compare(262_144, held, 0, count => time_among<262_144>(10_000, held: count))
+    check_among<16_384>(200_000, held)
+    check_among<262_144>(10_000, held)
   }
 
-  for held in [8, 100] { compare(hd, held, 1, limit => time_film<hd>(minute, limit)) }
+  for limit in [8, 100] {
+    name = "HD with a limit of {limit}"
+    compare(
+      name,
+      () => time_film<hd>(minute, 1),
+      () => time_film<hd>(minute, limit),
+      slowdown,
+      tries,
+    )
+  }
 }

@@ -2,7 +2,7 @@
 // checks how many frames each one makes and holds, and prints how long a step takes.
 import framegc { Collector, Graph, Input, Pattern, Stage, StageId }
 
-const night = 12 * 60 * 60 * 24  // Twelve hours of film, at 24 frames a second.
+import ./support/timing { nanoseconds_since, night }
 
 data Outcome { steps: Int = 0, peak_frames: Int = 0 }
 data WrongOutcome { name: Text, found: Outcome, left: Int }
@@ -50,7 +50,7 @@ fn check(name: Str, pipeline: Pipeline, expected: Outcome, stalled: StageId? = n
   }
 
   run(edit frames, pipeline.stages, edit found)
-  nanoseconds = (Clock.monotonic() - start).micros() * 1000 / found.steps
+  nanoseconds = nanoseconds_since(start) / found.steps
   Console.print(
     "{name}: {found.steps} steps of {nanoseconds} ns, {found.peak_frames} frames at most"
   )
