@@ -1,11 +1,18 @@
 # framegc
-A collector for media pipelines. Stages ask for frames by number, so nothing points at a frame. From
-each stage's window, stride and progress, this package works out which frames no stage can ever ask
-for again. It frees those, cancels the upstream work that would have made more of them, and names
-the stage that holds the most memory. It can limit each stage's frames, and say what holds a stage
-up. It has no threads and does no input or output: your program runs the stages.
+framegc manages the memory of a media pipeline whose stages ask for frames by number, such as a film
+lab's scanner, noise filter and thumbnail maker. You declare which frames each stage may read, and
+tell the collector as each stage makes progress. It then frees the frames that no stage can ask for
+again, cancels the work that would have made more of them, and names the stage that holds the most
+memory. It has no threads and does no input or output, so your program runs the stages.
 
-Add it with `stet add PATH/TO/framegc lab/framegc`, and then:
+## A first pipeline
+Make a program in an empty folder, and add this package to it:
+
+    stet new . tool empty
+    stet add PATH/TO/framegc lab/framegc
+
+Put this in src/main.stet, and run it with `stet run src/main.stet`. It makes three thumbnails, from
+one frame in 24.
 
 ```stet
 import lab/framegc { Collector, Graph, Input, Pattern, Stage }
@@ -32,13 +39,108 @@ fn main() {
 }
 ```
 
-demo/main.stet is a whole lab, with a stall and a cancellation. Build it with
-`stet build demo/main.stet -o tmp/demo`.
+```text
+thumbnails holds 3 frames
+shrank the pixels of frame 0
+freed frame 0
+shrank the pixels of frame 24
+freed frame 24
+shrank the pixels of frame 48
+freed frame 48
+```
+
+A stage does numbered *steps*, and step n may make the stage's own frame n. Each of its inputs has a
+*pattern*, which says which of the source's frames a step may ask for. An `:every_step` stage does
+all of its steps, as one that writes files must. An `:on_demand` stage does only those whose frames
+some other stage could still ask for.
+
+To run a step, `start` it and `get` its input. Then `deliver` its frame, or `finish` it if it makes
+none. Call `collect` as often as you like, to get back the frames that nobody needs.
+
+The package does three more jobs, which later sections describe:
+
+- **It lets a stage give up steps.** `advance` gives up the earlier ones, and `end_at` the later
+  ones. To *retire* a stage is to give up all that it has left, by `end_at(stage, 0)`.
+- **It ends a film whose length you learn late.** `end_film` ends one stage, and carries that end to
+  the stages downstream.
+- **It limits memory.** A stage's limit is the number of *places* that it has for its frames and
+  running steps. Limits that are too small can *jam* a pipeline, and `holdup` says which to raise.
+
+demo/main.stet is a whole lab, with a stall and a cancellation. Run it with
+`stet run demo/main.stet`.
+
+## What's proved
+These hold for every graph, every frame number and every order of calls, as long as no call panics.
+
+- **No frame is lost.** Once a frame is delivered, a stage that may ask for it gets that very frame
+  from `get`, whatever calls came between. Once no stage could ask for a frame, none ever can again.
+  `deliver` either stores its frame, or returns that very frame and stores nothing.
+- **No frame is kept too long.** A collection frees exactly the frames that no stage could ask for,
+  and hands each back once, as it was delivered. So after one, all that's in memory is covered by
+  the pattern of some step that's running or still wanted, however long a stage stalls.
+- **Just the needless work is canceled.** A collection reports each running step of an `:on_demand`
+  stage whose frame no stage could ask for, once, and no other step.
+- **The collector follows the graph that you declared.** What a stage could ask for comes from all
+  of its inputs and no others, and needs pass upstream through on-demand stages. No call changes a
+  stage's inputs, `work` or name.
+- **Progress only moves forward.** `advance` and `end_at` fail exactly when asked to take it back.
+  `finish` and `deliver` succeed exactly when the step is running and the bytes fit. Apart from
+  `end_film`, a call changes only its own stage's progress. One that's refused gives a true reason,
+  and changes nothing.
+- **The answers are exact.** `next_step` and `start` choose the first wanted step, and `start` waits
+  just when some of that step's input is still to come. `get` and `holdup` answer just as the tables
+  below say.
+- **Memory is counted correctly.** `held_bytes` is the sum of the sizes of the frames in memory.
+  `holdings` counts what each stage could ask for and ranks the stages, and no stage holds more than
+  `top_holder`.
+- **The film ends just as "How the end is carried" says.** `end_film` fails just when `end_at`
+  would. It changes nothing but ends, and moves none later. No stage that it reaches starts a step
+  at which all of its inputs have run out. Readers keep their steps for the film's last frames, and
+  for the frames that a retired stage made, in the cases given there.
+- **A stage never uses more places than its limit.** `start` answers `:full` just when the step has
+  its input and no place is left, and then changes nothing. Only `set_limit` changes a limit, and it
+  fails just when that's below the places in use. It touches no frame, step or other stage's limit.
+- **A jam is real, and a standstill is explained.** A jammed stage can't start until `set_limit`,
+  `advance`, `end_at` or `end_film` is called. When nothing can start, end or be freed, each stage
+  that isn't done is jammed. A jam always lists at least one stage.
+- **A collector takes just its graph's ids.** No call returns if it's given an id that isn't equal
+  to one that `add` returned for that graph, and no stage is added with such an input. The calls'
+  check passes each of the graph's own ids, and the collector hands out no others.
+- **No call runs forever, and no index or sum goes out of range.** The one exception is the count of
+  a stage's frames in `holdings`, which would overflow at 2^63.
+
+The proofs have these limits:
+
+- They're checked for the frame types that this project uses, and those in proved.stet for `Int`.
+  They assume that Stet's own libraries work as they say, and that memory doesn't run out.
+- They don't limit time or memory, and some graphs are very slow (see Slow cases).
+- They don't rule out every panic. A long enough row of on-demand stages overflows the stack, and a
+  bad argument panics (see Bad arguments).
+- They take the `bytes` that you give `deliver` on trust.
+
+`stet add` warns of calls of `panic`, five unproved guards and four loops. The five guards are that
+stack overflow. The loops are proved to end, and the two panics in stream.stet never to happen.
+
+## What's only tested
+- The claims mean what was intended. Random calls are compared with a brute-force model that shares
+  no code with the package, on graphs of up to twelve stages, windows of up to 21 frames, and
+  numbers near 0, 2^32, 2^60 and 2^61. Limits and `holdup` are compared on up to nine stages.
+- Raising the limits that each jam lists ends with the same frames made as with no limits.
+- An internal check in `holdup`, which would panic if this package had a bug, always passes.
+- When a step waits for several frames, `start` names the one that the model does.
+- Two ids are equal just when their positions and names match, and every call, including `add`,
+  accepts just those. Pairs of graphs with lookalike names are drawn for this.
+- Workers can share a collector through a port, and get their refused buffers back through it. While
+  they run, another task can clear their jams, and scanners can end the film in any order.
+- A step's time doesn't grow with the size of the other frames, and 4K frames in fixed arrays build
+  and run. All the times under Speed are measurements.
+- This page's three programs print what's shown. They can be released with their own frame type
+  without redoing the proofs, and one that ignores what `deliver` returns doesn't compile.
 
 ## Declaring a pipeline
-A stage does numbered steps, from `first` (0) up to but not including `end` (`endless`, which is
-2^61). Step n may make frame n of the stage's own stream. For each input, it may ask for frame
-`n * stride + offset`, and for `before` and `after` more on each side.
+A stage's steps run from `first` (0) up to but not including `end` (`endless`, which is 2^61). For
+each input, step n may ask for frame `n * stride + offset`, and for `before` and `after` more on
+each side. Those frames are the step's *window*.
 
 | To read | Pattern |
 |-|-|
@@ -47,12 +149,10 @@ A stage does numbered steps, from `first` (0) up to but not including `end` (`en
 | One frame in 24, from frame 12 | `Pattern { stride: 24, offset: 12 }` |
 | Frame 5 at every step | `Pattern { stride: 0, offset: 5 }` |
 
-An `:every_step` stage does all of its steps, as one that writes files must. An `:on_demand` stage
-does only those whose frames some other stage could still ask for. A stage doesn't end by itself
-when its input does, so give each `:every_step` stage an `end`, or call `end_film` when you learn
-the film's length (see A reel of unknown length).
+A stage doesn't end by itself when its input does. So give each `:every_step` stage an `end`, or
+call `end_film` when you learn the film's length.
 
-## Running it
+## The calls
 | Call | What it does |
 |-|-|
 | `start(stage)` | Starts the next wanted step, or says which frame it's `:waiting` for, or that the stage is `:full` or `:done`. Several steps may run at once, and end in any order. |
@@ -63,7 +163,7 @@ the film's length (see A reel of unknown length).
 | `advance(stage, step)` | Gives up the unstarted steps before this one. It fails if that's a step back. |
 | `end_at(stage, end)` | Gives up the unstarted steps from this one on. It fails if that would add steps. |
 | `end_film(stage, end)` | Does the same, and also ends the stages downstream where their input runs out. It fails just when `end_at` would. |
-| `collect()` | Hands back the `freed` frames, to drop or reuse, and lists the running steps that are `canceled`. Stop those, and `finish` them to release their input. |
+| `collect()` | Hands back the `freed` frames, to drop or reuse, and lists the running steps that are `canceled`. Those keep their input until they end, so stop them and `finish` them. |
 | `top_holder()`, `holdings()` | Names the stage that holds the most bytes, or ranks them all. |
 | `held_bytes` | The size of all the frames in memory. |
 | `limit(stage)`, `places_used(stage)` | Says how many places the stage may use, if it has a limit, and how many it's using. |
@@ -76,6 +176,22 @@ fails with the reason, as the example does. If your frames come from a pool, tak
     if frames.deliver(scan, step, buffer, bytes) is :refused(_, unused) { pool.push(unused) }
 
 To share a collector between workers, put it behind a port, as tests/workers.tests does.
+
+### Bad arguments
+A number outside its type's range panics, and so does a `StageId` from another graph, before
+anything changes. That goes for every call that takes an id, and for a stage's inputs when it's
+added. A panic isn't a refusal, so `deliver` can't hand its frame back then.
+
+An id belongs to a graph just when that graph has a stage at the same position with exactly the same
+name, and two ids are equal just when their positions and names both match. Names needn't be unique.
+This has two limits:
+
+- **Graphs that are declared alike share their ids,** such as one for each reel. If you give one
+  reel's collector an id that was meant for another's, it moves its own stage, and can free frames
+  unread. To have that caught, put the reel in the stages' names.
+- **Names are compared by a 64-bit hash,** since comparing the names themselves made calls 15 to 20%
+  slower. Two different names are taken for the same about once in 2^64 pairs, and someone who set
+  out to could find such a pair. An id that does belong is never rejected.
 
 ## A reel of unknown length
 Declare the stages with no `end`. When the scanner runs out, call `end_film` with the number of
@@ -127,6 +243,10 @@ fn main() {
 }
 ```
 
+```text
+archived 100 frames, and made 5 thumbnails
+```
+
 - Call `end_film` before you `finish` the step that found no film. Otherwise another worker could
   start a reader's step for that frame in between.
 - If several workers run out, each can call it. The earliest end stands, and a later one fails with
@@ -139,16 +259,12 @@ An input *counts* if its stride isn't 0, and its source is the stage that you na
 the end reaches. The end reaches each stage that has such an input, on demand or not. The input
 *runs out* at the first step from 0 for which `step * stride + offset` is at or past its source's
 end. The stage then ends where the last of those inputs runs out, unless it ends sooner already.
+Running steps carry on, and it's the next collection that frees frames and cancels work.
 
-Windows play one part. If `before + 1 + after` is at least the stride, the input *leaves no gaps*.
-It then doesn't run out until after the first step whose window has its source's last frame, which
-is the one just before the end. If that end is 0, or no window has that frame, this changes nothing.
-
-The readers of the stage that you named go by the end that you gave. Any other stage may have made
-frames before it was ended sooner. So its readers take its end to be the later of its own end and
-the step after the last one that it ever started, though never later than where its input runs out.
-A step that was only given up or passed over wasn't started. If denoise makes 50 frames and you
-retire it by `end_at(denoise, 0)`, ending the film at scan's 100 leaves its readers all 50.
+**A reel keeps its last frames.** An input *leaves no gaps* if `before + 1 + after` is at least its
+stride. It then doesn't run out until after the first step whose window has its source's last frame,
+which is the one just before the end. That step is counted from 0, wherever the stage begins or has
+advanced to. If the end is 0, or no window has that frame, this changes nothing.
 
 | If scan ends at 100, a stage that reads it with | Ends at |
 |-|-|
@@ -160,7 +276,12 @@ retire it by `end_at(denoise, 0)`, ending the film at scan's 100 leaves its read
 | Two inputs, at offsets of 12 and -5 | 105 |
 | `Pattern { stride: 0, offset: 5 }` | The end that it had, so give it one of its own |
 
-Running steps carry on, and it's the next collection that frees frames and cancels work.
+**A retired stage keeps its readers.** The readers of the stage that you named go by the end that
+you gave. Any other stage may have made frames before it was ended sooner. So its readers take its
+end to be the later of its own end and the step after the last one that it ever started, though
+never later than where its input runs out. A step that was only given up or passed over wasn't
+started. If denoise makes 50 frames and you retire it, ending the film at scan's 100 leaves its
+readers all 50.
 
 ### Sources of different lengths
 **Ending the film on the shorter of two sources cuts the longer.** Each call of `end_film` counts
@@ -177,7 +298,7 @@ only sound is reached by neither call, so end that one yourself.
 
 ## Limiting memory
 Without a limit, a fast stage runs as far ahead as it can. Declare it with `limit: 8`, and it has
-eight *places*. It uses one for each of its running steps, canceled or not, and one for each frame
+eight places. It uses one for each of its running steps, canceled or not, and one for each frame
 of its own in memory. A place is released when a step ends with no frame, or a collection frees the
 frame. So a delivery is never refused for want of a place, and a pool of eight buffers is enough.
 
@@ -252,46 +373,63 @@ fn main() {
 }
 ```
 
+```text
+scan is jammed, so its limit goes up to 5
+```
+
 ## Speed
-Starting a step, delivering its frame and collecting take 0.1 to 0.2 µs together, over twelve hours
-of film. That's under 0.3 µs with a million frames held behind a stalled stage, and doesn't grow
-with a window or a stride. It does grow with the graph: 4 µs with 1,000 readers of one stream, and
-30 to 70 µs with 1,000 on-demand stages in a row. (100,000 in a row work, and a million overflow the
-stack.) `holdings` and `top_holder` look at every frame in memory. test/overnight.stet prints these
-times.
+The collector stores no list of the frames that are needed. To find a stage's next wanted step, or
+whether a frame is still needed, it makes a *search*: it asks the stage's readers, and each reader
+that's on demand asks its own. Any call but `end_film` may search, including `holdup`.
 
-You can start all of a film's steps and share them out among workers. With a million running, a step
-takes 0.5 µs if eight workers each have a reel, and about 2 µs if they end in random order. Going
-backward with a window of 100,001 takes 1 µs. test/any_order.stet prints these times.
+| Work | Time | Script in test/ |
+|-|-|-|
+| A step's start, delivery and collection, over twelve hours of film | 0.1 to 0.2 µs | overnight.stet |
+| The same with a million frames held behind a stalled stage | Under 0.3 µs | overnight.stet |
+| The same with 1,000 readers of one stage | 4 µs | overnight.stet |
+| The same with 1,000 on-demand stages in a row | 30 to 70 µs | overnight.stet |
+| A step with a million running, shared among eight workers with a reel each | 0.5 µs | any_order.stet |
+| The same if they end in random order | About 2 µs | any_order.stet |
+| The same going backward, with a window of 100,001 | 1 µs | any_order.stet |
+| A `:full` answer, with eight frames held or a million | About 10 ns | limited.stet |
+| `holdup` of a full stage with eight frames, or a million | 0.3 µs, or 20 ms | limited.stet |
+| `holdup` through 60 on-demand stages that split and join (2^60 paths), or 1,000 | 0.2 ms, or 70 ms | limited.stet |
+| `end_film` with two stages | About 20 ns | ending.stet |
+| `end_film` through 60 stages that split and join, 1,000 or a million | 1 µs, 20 µs or 50 ms | ending.stet |
 
-A `:full` answer takes about 10 ns, with eight frames held or a million. `holdup` visits each stage
-once, with a few searches for its next step and for each frame of a full one. It takes 0.3 µs with
-eight such frames however long the film is, and 20 ms with a million. Through on-demand stages that
-split and join, it takes 0.2 ms for 60 (which is 2^60 paths) and 70 ms for 1,000. test/limited.stet
-prints these times.
+- A step's time grows with the graph, and not with a window or a stride. Starting one doesn't get
+  slower as a stage holds more frames.
+- `holdings` and `top_holder` look at every frame in memory.
+- `holdup` visits each stage once, however many paths lead to it and however long the film is. It
+  makes a few searches for each stage's next step, and for each frame of a full one.
+- `end_film` looks at each stage and input once. Its time doesn't grow with the film's length, the
+  frames that are held or the number of paths, even where a search would be slow. The next
+  collection looks at each frame in memory from the window of the first step that was given up.
 
-`end_film` looks at each stage and input, and makes no search. It takes about 20 ns with two stages,
-however long the film is and however many frames are held. Through stages that split and join, it
-takes 1 µs for 60, 20 µs for 1,000 and 50 ms for a million. test/ending.stet prints these times. The
-next collection looks at each frame in memory from the window of the first step that was given up.
+### Slow cases
+**Giving up steps that nobody wants can cost a whole window.** That happens when you `advance` an
+on-demand stage past such steps, or lower the end of one that nobody reads. The next collection
+looks at each frame in memory that those steps cover and the stage's wanted ones don't. With a
+window of 10,001, either call took 0.4 ms each time. `start` passes over such steps by itself, and
+you can retire a stage once and for all.
 
-One other call costs more with a wider window. If you `advance` an on-demand stage past steps that
-nobody wants, the next collection looks at each frame in memory that those steps cover and its
-wanted ones don't. With a window of 10,001 that took 0.4 ms each time. `start` passes over such
-steps by itself, and `end_at(stage, 0)` retires a stage for good.
+**At worst, one search doubles in time and memory with each on-demand stage.** That takes a row of
+them which each read the one before by several paths that ask for different frames. If stage k reads
+at offsets of 0 and 2^k, a `next_step` took up to 0.8 s and 100 MB with 20 stages, and up to 3.3 s
+and 330 MB with 22. It needs no offsets, though: paths that split and join 22 times, with a window
+that doubles each time, took 1.5 s. No exact answer is known to avoid this in general, since whether
+such a row needs a frame is the subset-sum problem. A window on a single path doesn't have this
+cost, and nor do paths that split and join at the same frames.
 
-At worst, one search doubles in time and memory with each on-demand stage. That takes a row of them
-which each read the one before at offsets that are far apart, such as 0 and 2^k for stage k. With 20
-of those, a `next_step` took up to 0.8 s and 100 MB, and with 22 it took up to 3.3 s and 330 MB. Any
-call but `end_film` may search, including `holdup`. No exact answer is known to avoid this in
-general, since whether such a row needs a frame is the subset-sum problem. A plain window, or paths
-that split and join at the same frames, don't have this cost.
+**A very long row of on-demand stages overflows the stack.** A row of 100,000 works, and a million
+don't.
 
 ### Large frames
 A frame stays in one place while it's held, so a step's time doesn't grow with the size of the other
-frames. But one that keeps its pixels in a fixed array is moved, byte by byte, as it's delivered and
-freed. A minute of HD (1,440 frames of 6,220,800 bytes) takes 1 to 2 s, with a limit of 1 or of 100.
-test/large_frames.stet prints these times. A minute of 4K (24,883,200 bytes) takes about 9 s.
+frames. That costs a small frame a few tens of nanoseconds at most. But a frame that keeps its
+pixels in a fixed array is moved, byte by byte, as it's delivered and freed. A minute of HD (1,440
+frames of 6,220,800 bytes) takes 1 to 2 s whatever the limit, as test/large_frames.stet shows for
+limits from 1 to 100. A minute of 4K (24,883,200 bytes) takes about 9 s.
 
 Such a frame also passes through your own functions' stack, which is 64 MiB unless you build with
 `--stack`. That has room for two 4K frames at once, and for no 8K one. A development build, such as
@@ -302,102 +440,9 @@ To avoid both that limit and the moves, use a `Collector<Box<Frame>>`, or keep t
 `List`. Build a large frame right inside the call, as in `Box.of(Frame { pixels: [0; size] })`, to
 keep it off the stack.
 
-## What's proved
-These hold for every graph, every frame number and every order of calls, as long as no call panics
-(see Where the proofs stop).
-
-- **No frame is lost.** Once a frame is delivered, a stage that may ask for it gets that very frame
-  from `get`, whatever calls came between. Once no stage could ask for a frame, none ever can again.
-- **A refused frame comes back.** `deliver` either stores the frame, or returns that very frame and
-  stores nothing.
-- **No frame is kept too long.** A collection frees exactly the frames that no stage could ask for,
-  and hands each back once, as it was delivered. So after one, all that's in memory is covered by
-  the pattern of some step that's running or still wanted, however long a stage stalls.
-- **Just the needless work is canceled.** A collection reports each running step of an `:on_demand`
-  stage whose frame no stage could ask for, once, and no other step.
-- **"Could ask" follows the graph that you declared,** with every input and no others, and with the
-  needs that pass through on-demand stages. No call changes a stage's inputs, `work` or name.
-- **Progress only moves forward.** `advance` and `end_at` fail exactly when asked to take it back.
-  `finish` and `deliver` succeed exactly when the step is running and the bytes fit. Apart from
-  `end_film`, a call changes only its own stage's progress, as the table above says. One that's
-  refused gives a true reason, and changes nothing.
-- **The film ends as "How the end is carried" says.** `end_film` fails just when `end_at` would.
-  Otherwise your stage ends where you said. Each stage that the end reaches gives up just the steps
-  at which all of its inputs that count have run out, and never starts one of those. No other
-  stage's end changes, and no running step, frame or limit. No end moves later.
-- **A retired stage keeps its readers.** Say that a stage which the end reaches has a frame in
-  memory, or is making it, from before its input runs out. Ending the film takes away no step whose
-  `step * stride + offset` is at or before that frame, from any reader whose stride isn't 0.
-- **A reel keeps its last frames.** Where an input counts and leaves no gaps, ending the film never
-  takes away the first step, counting from 0, to cover any frame before its source's end.
-- **The answers are exact.** `next_step` and `start` choose the first wanted step, and `start` waits
-  just when some of that step's input is still to come. `get` gives a frame, none or a refusal as
-  the table says.
-- **A stage never uses more places than its limit.** `start` answers `:full` just when the step has
-  its input and no place is left, and then changes nothing. Only `set_limit` changes a limit, and it
-  fails just when that's below the places in use. It touches no frame, step or other stage's limit.
-- **`holdup` is exact.** It gives the first answer in its table that applies, and lists just the
-  stages that the table says, once each and in order.
-- **A jam is real, and a standstill is explained.** A jammed stage can't start, whatever is started,
-  ended or collected, until `set_limit`, `advance`, `end_at` or `end_film` is called. When nothing
-  can start, end or be freed, each stage that isn't done is jammed. A jam always lists at least one
-  stage.
-- **A collector takes just its graph's ids.** No call returns if it's given an id that isn't equal
-  to one that `add` returned for that graph, and no stage is added with such an input. The check
-  that the calls make passes each of the graph's own, and the collector hands out no others. Which
-  ids are equal is only tested.
-- **Memory is counted correctly.** `held_bytes` is the sum of the sizes of the frames in memory.
-  `holdings` counts what each stage could ask for and ranks the stages, and no stage holds more than
-  `top_holder`.
-- **No call runs forever, and no index or sum goes out of range.** The one exception is the count of
-  a stage's frames in `holdings`, which would overflow at 2^63.
-
-The main claims are in collector.stet, holdings.stet, limits.stet, holdup.stet, ending.stet and
-proved.stet, and needs.stet defines "could ask". proofs/suspects.stet explains why a collection can
-look at so few frames and miss none, and proofs/jams.stet why a jam lasts.
-
-## Where the proofs stop
-- They're checked for the frame types that this project uses, and those in proved.stet for `Int`.
-  They assume that Stet's own libraries work as they say, and that memory doesn't run out.
-- They don't limit time or memory, and a search can be slow (see Speed).
-- They don't rule out every panic. A long enough row of on-demand stages overflows the stack, and a
-  bad argument panics (see below). `holdup` also has an internal check that would panic if this
-  package had a bug. That it always passes is only tested.
-- They take the `bytes` that you give `deliver` on trust.
-
-`stet add` warns of calls of `panic`, five unproved guards and four loops. The five guards are that
-stack overflow. The loops are proved to end, and the two panics in stream.stet never to happen.
-
-## What's checked at run time
-A number outside its type's range panics, and so does a `StageId` from another graph, before
-anything changes. That goes for every call that takes an id, and for a stage's inputs when it's
-added. A panic isn't a refusal, so `deliver` can't hand its frame back then.
-
-An id belongs to a graph just when that graph has a stage at the same position with exactly the same
-name, and two ids are equal just when their positions and names both match. Names needn't be unique.
-This has two limits:
-
-- **Graphs that are declared alike share their ids,** such as one for each reel. If you give one
-  reel's collector an id that was meant for another's, it moves its own stage, and can free frames
-  unread. To have that caught, put the reel in the stages' names.
-- **Names are compared by a 64-bit hash,** since comparing the names themselves made calls 15 to 20%
-  slower. Two different names are taken for the same about once in 2^64 pairs, and someone who set
-  out to could find such a pair. An id that does belong is never rejected.
-
-## What's only tested
-- That the claims' idea of "could ask" is the intended one. Random calls are compared with a
-  brute-force model that shares no code with them, on graphs of up to twelve stages, windows of up
-  to 21 frames, and numbers near 0, 2^32, 2^60 and `endless`.
-- That their idea of places and of what a stage depends on is too, on graphs of up to nine stages.
-- That their idea of where the film ends is too, on graphs of up to twelve.
-- That raising the limits that each jam lists ends with the same frames made as with no limits.
-- That a step's time doesn't grow with the size of the other frames, and that 4K frames in fixed
-  arrays build and run.
-- Which frame `start` names when it's waiting for several.
-- That two ids are equal just when their positions and names match, and that every call, including
-  `add`, accepts just those. Pairs of graphs with lookalike names are drawn for this.
-- That workers can share a collector through a port, and get their refused buffers back through it.
-- That a task can clear the jams of workers that are running beside it.
-- That scanners which run out in any order can each end the film, while other workers run.
-- That a program which ignores what `deliver` returns doesn't compile.
-- That a program with a frame type of its own can be released, without redoing these proofs.
+## Reading the source
+Each call's claims are at the top of its body. needs.stet defines "could ask", collector.stet has
+the rules that every call keeps, and proved.stet has the claims about many calls. The calls are in
+steps.stet, states.stet, collecting.stet, holdings.stet, ending.stet, limits.stet and holdup.stet.
+proofs/suspects.stet explains why a collection can look at so few frames and miss none, and
+proofs/jams.stet why a jam lasts.

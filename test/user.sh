@@ -13,10 +13,15 @@ cd "$program"
 stet new . tool empty
 stet add "$package" lab/framegc
 
-# Releases and runs the example with this number, counting from 1.
+# Prints README.md's block of this language with this number, counting from 1.
+block() {
+  awk -v fence="\`\`\`$1" -v wanted="$2" \
+    '/^```/ { inside = $0 == fence && ++count == wanted; next } inside' "$package/README.md"
+}
+
+# Releases and runs an example, which has to print what README.md shows after it.
 run_example() {
-  awk -v wanted="$1" '/^```/ { inside = /stet/ && ++count == wanted; next } inside' \
-    "$package/README.md" > src/main.stet
+  block stet "$1" > src/main.stet
   stet release > report 2>&1 || { cat report; exit 1; }
   if grep '^Proved' report; then
     echo "a user's release had to prove this package's claims"
@@ -24,25 +29,12 @@ run_example() {
   fi
 
   out/main > printed
+  block text "$1" | diff - printed
 }
 
 run_example 2
-echo "archived 100 frames, and made 5 thumbnails" | diff - printed
-
 run_example 3
-echo "scan is jammed, so its limit goes up to 5" | diff - printed
-
 run_example 1
-cat > expected <<'END'
-thumbnails holds 3 frames
-shrank the pixels of frame 0
-freed frame 0
-shrank the pixels of frame 24
-freed frame 24
-shrank the pixels of frame 48
-freed frame 48
-END
-diff expected printed
 
 # A refusal can't be overlooked.
 sed 's/\.or_fail()//' src/main.stet > careless
