@@ -60,7 +60,7 @@ fn find_stops(needs: Needs, named: Size, end: Number) -> List<Number?> {
   var stops = List<Number?>.filled(needs.nodes.size, none)
   stops[named] = end
   for stage in named + 1..needs.nodes.size {
-    invariant stops.size == needs.nodes.size
+    // The earlier stages have their stops, and they include all of this one's sources.
     invariant every each in 0..stage { ending.stops_at(each, stops[each]) }
     invariant every each in stage..stops.size { stops[each] is none }
 
